@@ -2,3 +2,8 @@
 // their validation losses.
 
 pub module
+
+import ./core/prices
+
+pub type Price = prices.Price
+pub type PriceError = prices.PriceError

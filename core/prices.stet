@@ -1,0 +1,65 @@
+// Prices, as exact fractions.
+
+// What one leaf costs, in units of loss. It's kept in lowest terms, so `==` compares values. The
+// numerator is wide because it can be a sum of many losses.
+pub type Price { pub readonly numerator: i128, pub readonly denominator: Int }
+  where numerator >= 0 and denominator > 0
+
+pub Price is Equal
+
+pub Price is Shown {
+  fn text(self) -> Text {
+    if @denominator == 1 { "{@numerator}" } else { "{@numerator}/{@denominator}" }
+  }
+}
+
+pub type PriceError = negative_numerator | denominator_not_positive
+
+pub PriceError is Shown {
+  fn text(self) -> Text {
+    match self {
+      :negative_numerator => "a price can't be negative"
+      :denominator_not_positive => "a price's denominator has to be positive"
+    }
+  }
+}
+
+// `Price(3)` is 3 for each leaf, and `Price(7, 2)` is three and a half.
+pub fn Price.new(numerator: i128, denominator: Int = 1) -> Price fails PriceError {
+  claim fails == (numerator < 0 or denominator <= 0)
+  claim if succeeds {
+    result.numerator * denominator == numerator * result.denominator
+  }
+
+  if numerator < 0 { fail :negative_numerator }
+  if denominator <= 0 { fail :denominator_not_positive }
+  in_lowest_terms(numerator, denominator)
+}
+
+pub fn Price.zero() -> Price { Price { numerator: 0, denominator: 1 } }
+
+pub fn Price.is_below(self, other: Price) -> Bool {
+  claim result == (@numerator * other.denominator < other.numerator * @denominator)
+
+  is_less(@numerator, @denominator, other.numerator, other.denominator)
+}
+
+pub fn in_lowest_terms(numerator: i128, denominator: Int) -> Price {
+  require numerator >= 0, denominator > 0
+  claim result.numerator * denominator == numerator * result.denominator
+
+  divisor = denominator.gcd(Int(numerator % denominator))
+  Price { numerator: numerator / divisor, denominator: denominator / divisor }
+}
+
+// Whether a / b is less than c / d.
+pub fn is_less(a: i128, b: Int, c: i128, d: Int) -> Bool {
+  require a >= 0, b > 0, c >= 0, d > 0
+  claim result == (a * d < c * b)
+
+  if a <= Int.max_value() and c <= Int.max_value() { return a * d < c * b }
+
+  // Those products might not fit, so compare the whole parts first, and then what's left over.
+  if a / b != c / d { return a / b < c / d }
+  (a % b) * d < (c % d) * b
+}
