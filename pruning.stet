@@ -4,6 +4,8 @@
 pub module
 
 import ./core/prices
+import ./core/trees
 
+pub type TreeError = trees.TreeError
 pub type Price = prices.Price
 pub type PriceError = prices.PriceError
