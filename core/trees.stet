@@ -55,3 +55,8 @@ fn list_children(parents: [Int?]) -> List<List<Size>> fails TreeError {
 pub fn Tree.size(self) -> Size { @parents.size }
 
 pub fn Tree.root(self) -> Size { @top_down[0] }
+
+// How much less the children of a node lose, between them, than the node does.
+pub fn Tree.split_gain(self, losses: [Int], id: Size) -> i128 {
+  losses[id] - @children[id].sum(child => i128(losses[child]))
+}
