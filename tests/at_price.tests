@@ -1,0 +1,100 @@
+import pruning { Node, Price, Pruning, Role, Sequence }
+import random
+import ./samples { Losses, random_tree, seven_nodes, tree_of }
+
+test "a branch goes at exactly its price" {
+  sequence = Sequence(seven_nodes())
+  expect sequence.at(Price(1_999_999, 1_000_000)).leaves == [3, 4, 5, 6]
+  expect sequence.at(Price(2)) == Pruning {
+    roles: [:split, :leaf, :split, :removed, :removed, :leaf, :leaf],
+    leaves: [1, 5, 6],
+    loss: 34,
+  }
+
+  expect sequence.at(Price(6)).leaves == [1, 2]
+  expect sequence.at(Price(i128.max_value())).leaves == [0]
+  expect sequence.collapse_price(2) == Price(6)
+}
+
+test "a tree of one node is its own pruning" {
+  expect Sequence(tree_of([none], [-5])).at(Price(each(0, 9)))
+    == Pruning { roles: [:leaf], leaves: [0], loss: -5 }
+}
+
+test "nodes that aren't a tree are refused" {
+  expect Sequence([]) fails :empty
+  expect Sequence(tree_of([1, 0], [1, 1])) fails :cycle_above(0)
+}
+
+// Lists every pruning of the branch at `id`, each as its leaves.
+fn all_prunings(nodes: [Node], id: Int) -> List<List<Int>> {
+  var splits: List<List<Int>> = [[]]
+  for child, node in nodes {
+    if node.parent != id { continue }
+    below = all_prunings(nodes, child)
+    splits = splits.flat_map(left => below.map(right => left + right))
+  }
+
+  splits.filter(leaves => not leaves.is_empty()) + [[id]]
+}
+
+fn with_leaves(nodes: [Node], leaves: [Int]) -> Pruning {
+  var roles = List.filled(nodes.size, Role.removed)
+  for leaf in leaves {
+    roles[leaf] = :leaf
+    var above = nodes[leaf].parent
+    while above is some(id) {
+      roles[id] = :split
+      above = nodes[id].parent
+    }
+  }
+
+  loss = leaves.sum(id => i128(nodes[id].loss))
+  Pruning { roles, leaves: leaves.sorted().map(id => Size(id)), loss }
+}
+
+// Each collapse price, a little less and a little more, in increasing order.
+fn prices_to_try(sequence: Sequence, size: Size) -> List<Price> {
+  var prices: List<Price> = [Price(0), Price(1 << 62)]
+  for id in 0..size {
+    price = sequence.collapse_price(id) else continue
+    for nudge in [-1, 0, 1] {
+      numerator = price.numerator * 1000 + nudge
+      if numerator >= 0 {
+        prices.push_unique(Price(numerator, price.denominator * 1000))
+      }
+    }
+  }
+
+  prices.sort_with((a, b) => a.is_below(b))
+  prices
+}
+
+test "of all the prunings, it's the smallest of the cheapest" (seed: Int, kind: Losses) {
+  var rng = random.new(seed)
+  nodes = random_tree(edit rng, 14, kind)
+  root = nodes.find_where(node => node.parent is none) else panic("a tree has a root")
+  rivals = all_prunings(nodes, root).map(leaves => with_leaves(nodes, leaves))
+
+  sequence = Sequence(nodes)
+  for price in prices_to_try(sequence, nodes.size) {
+    best = rivals.min_by(rival => {
+      cost = rival.loss * price.denominator + price.numerator * rival.leaves.size
+      (cost, rival.roles.count(role => role is not :removed))
+    })
+
+    expect best == sequence.at(price)
+  }
+}
+
+test "raising the price never brings a node back" (seed: Int, kind: Losses) {
+  var rng = random.new(seed)
+  nodes = random_tree(edit rng, 60, kind)
+  sequence = Sequence(nodes)
+  var gone = Set<Int>()
+  for price in prices_to_try(sequence, nodes.size) {
+    for id, role in sequence.at(price).roles {
+      if role is :removed { gone.add(id) } else { expect not gone.has(id) }
+    }
+  }
+}
