@@ -6,6 +6,7 @@ pub module
 import ./core/links
 import ./core/prices
 import ./core/prunings
+import ./core/schedules { Schedule }
 import ./core/trees { Tree }
 
 pub type Price = prices.Price
@@ -20,14 +21,43 @@ pub data Node {
   loss: Int,     // The total loss that would result from stopping here.
 }
 
+// One pruning of the sequence. It's the best from its own price up to, but not including, the next
+// stage's. `sequence.at(stage.price)` returns its nodes.
+pub data Stage {
+  price: Price,
+  loss: i128,
+  leaf_count: Size,
+  collapsed: List<Size>,  // The nodes that become leaves at this price, in increasing order.
+}
+
 // The best prunings of one tree, at every price.
-pub type Sequence { tree: Tree, losses: List<Int>, collapse_prices: List<Price?> }
+pub type Sequence {
+  pub readonly stages: List<Stage>,  // In order of rising price, starting at 0.
+  tree: Tree,
+  losses: List<Int>,
+  collapse_prices: List<Price?>,
+  schedule: Schedule,
+}
 
 pub fn Sequence.new(nodes: [Node]) -> Sequence fails TreeError {
   tree = Tree(nodes.map(node => node.parent))
   losses = nodes.map(node => node.loss)
   collapse_prices = links.collapse_prices(tree, losses)
-  Sequence { tree, losses, collapse_prices }
+  schedule = Schedule(collapse_prices)
+  stages = list_stages(tree, losses, schedule)
+  Sequence { stages, tree, losses, collapse_prices, schedule }
+}
+
+fn list_stages(tree: Tree, losses: [Int], schedule: Schedule) -> List<Stage> {
+  stage_losses = schedule.leaf_totals(tree, losses)
+  leaf_counts = schedule.leaf_totals(tree, List.filled(tree.size(), 1))
+  collapsed = schedule.collapsed_nodes(tree)
+  List.filled_by(schedule.starts.size, at => Stage {
+    price: schedule.starts[at],
+    loss: stage_losses[at],
+    leaf_count: Size(leaf_counts[at]),
+    collapsed: collapsed[at],
+  })
 }
 
 // Returns the pruning whose loss plus `price` for each leaf is least. If several tie, it's the
