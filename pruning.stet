@@ -74,3 +74,46 @@ pub fn Sequence.collapse_price(self, node: Int) -> Price? {
 
   @collapse_prices[node]
 }
+
+// The stage that validation picked.
+pub data Choice {
+  stage: Size,  // Its position in `stages`.
+  pruning: Pruning,
+  validation_loss: i128,
+}
+
+pub type ValidationError = not_one_loss_per_node | negative_margin
+
+pub ValidationError is Shown {
+  fn text(self) -> Text {
+    match self {
+      :not_one_loss_per_node => "there has to be one validation loss for each node"
+      :negative_margin => "a margin can't be negative"
+    }
+  }
+}
+
+// Returns each stage's validation loss. `node_losses` has, for each node, the validation loss that
+// would result from stopping there.
+pub fn Sequence.validation_losses(self, node_losses: [Int]) -> List<i128> fails ValidationError {
+  if node_losses.size != @tree.size() { fail :not_one_loss_per_node }
+  @schedule.leaf_totals(@tree, node_losses)
+}
+
+// Picks the smallest pruning in the sequence whose validation loss is at most `margin` above the
+// best of them.
+pub fn Sequence.choose(self, node_losses: [Int], margin: Int = 0) -> Choice fails ValidationError {
+  if margin < 0 { fail :negative_margin }
+
+  totals = @validation_losses(node_losses)
+  stage = last_within(totals, margin)
+  Choice { stage, pruning: @at(@stages[stage].price), validation_loss: totals[stage] }
+}
+
+fn last_within(totals: [i128], margin: Int) -> Size {
+  require not totals.is_empty(), margin >= 0
+
+  best = totals.min() else panic("there's a stage")
+  totals.find_last_where(total => total - best <= margin)
+    else panic("the best is within the margin")
+}
