@@ -17,10 +17,25 @@ pub TreeError is Shown {
 pub type Tree {
   pub readonly parents: List<Int?>,
   pub readonly children: List<List<Size>>,
-  pub readonly top_down: List<Size>,  // Every node once, and each after its parent.
+  pub readonly top_down: List<Size>,         // Every node once, and each after its parent.
+  pub readonly ranks: ProofOnly<List<Int>>,  // Each node's position in `top_down`.
 }
+  claim @parents.size > 0 and @ranks.size == @parents.size and @top_down.size > 0
+  claim are_children(@children, @parents)
+  claim every at, id in @top_down { id < @ranks.size and @ranks[id] == at }
+  claim every id, rank in @ranks { 0 <= rank < @top_down.size and @top_down[rank] == id }
+  claim every id, rank in @ranks {
+    match @parents[id] {
+      some(parent) => 0 <= parent < @ranks.size and @ranks[parent] < rank
+      none => rank == 0
+    }
+  }
+
+const unreached = -1
 
 pub fn Tree.new(parents: [Int?]) -> Tree fails TreeError {
+  claim if succeeds { result.parents == parents }
+
   if parents.is_empty() { fail :empty }
 
   children = list_children(parents)
@@ -29,27 +44,82 @@ pub fn Tree.new(parents: [Int?]) -> Tree fails TreeError {
     if parents[id] is none { fail :second_root(id) }
   }
 
-  var top_down: List<Size> = [root], is_reached = List.filled(parents.size, false), next = 0
+  var top_down: List<Size> = [root], ranks = List.filled(parents.size, unreached), next = 0
   while next < top_down.size {
+    invariant 0 <= next <= top_down.size and ranks.size == parents.size
+    invariant top_down.size > 0 and top_down[0] == root
+    invariant every at, id in top_down {
+      id < ranks.size and ranks[id] == if at < next { at } else { unreached }
+    }
+
+    invariant every id, rank in ranks {
+      rank == unreached or (0 <= rank < next and top_down[rank] == id)
+    }
+
+    invariant every at in 1..top_down.size {
+      parents[top_down[at]] is some(parent) and 0 <= parent < ranks.size and 0 <= ranks[parent] < at
+    }
+
+    invariant every j in 0..top_down.size {
+      every i in 0..j { top_down[i] != top_down[j] }
+    }
+
+    decreases ranks.count(rank => rank == unreached)
+
     id = top_down[next]
-    is_reached[id] = true
+    prove every child in children[id] { parents[child] == id and ranks[child] == unreached }
+    ranks[id] = next
     top_down.extend(children[id])
     next += 1
   }
 
-  if is_reached.find(false) is some(id) { fail :cycle_above(id) }
-  Tree { parents, children, top_down }
+  if ranks.find(unreached) is some(id) { fail :cycle_above(id) }
+  Tree { parents, children, top_down, ranks: proof_only(ranks) }
 }
 
 fn list_children(parents: [Int?]) -> List<List<Size>> fails TreeError {
+  claim if succeeds { are_children(result, parents) }
+
   var children = List.filled(parents.size, List<Size>())
   for id in 0..parents.size {
+    invariant children.size == parents.size
+    invariant every node, list in children {
+      list == range_list(0, id).filter(child => parents[child] == node)
+    }
+
+    invariant every node, list in children {
+      every child in list { child < id and parents[child] == node }
+    }
+
+    invariant every list in children {
+      every j in 0..list.size {
+        every i in 0..j { list[i] < list[j] }
+      }
+    }
+
     parent = parents[id] else continue
     if not (0 <= parent < parents.size) { fail :unknown_parent(id) }
     children[parent].push(id)
   }
 
   children
+}
+
+// Each node's list has just the nodes whose parent it is. The last two parts follow from that, but
+// they're how most proofs use it.
+pub spec fn are_children(children: [List<Size>], parents: [Int?]) -> Bool {
+  children.size == parents.size
+    and (every id, list in children {
+      list == range_list(0, parents.size).filter(child => parents[child] == id)
+    })
+    and (every id, list in children {
+      every child in list { child < parents.size and parents[child] == id }
+    })
+    and every list in children {
+      every j in 0..list.size {
+        every i in 0..j { list[i] < list[j] }
+      }
+    }
 }
 
 pub fn Tree.size(self) -> Size { @parents.size }
