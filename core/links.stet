@@ -5,7 +5,10 @@
 // the leaves up. Each branch keeps a heap of the collapses that happen inside it as the price
 // rises. A node takes over those that wouldn't come before its own, since they'll go along with it.
 
-import ./prices { Price }
+part proofs/links
+
+import ./prices { Price, fractions_chain, is_under }
+import ./savings { are_collapse_prices, best_saving, net_gain, saving_of_split }
 import ./trees { Tree }
 
 // Some splits that collapse together, at the price gain / extra_leaves. Splits into an only child
@@ -16,9 +19,23 @@ type Link { gain: i128, extra_leaves: Size } where gain > 0
 // an ancestor. That's none if it's split at every price.
 pub fn collapse_prices(tree: Tree, losses: [Int]) -> List<Price?> {
   require losses.size == tree.size()
+  claim are_collapse_prices(result, tree, losses)
 
   var found = branch_prices(tree, losses)
-  for id in tree.top_down {
+  for at, id in tree.top_down {
+    invariant found.size == tree.size()
+    invariant every node in 0..found.size {
+      every price: Price {
+        is_under(price, found[node])
+          == (best_saving(tree, losses, price, node) > 0
+            and if tree.ranks[node] < at and tree.parents[node] is some(parent) {
+              is_under(price, found[parent])
+            } else {
+              true
+            })
+      }
+    }
+
     if tree.parents[id] is some(parent) { found[id] = lower_of(found[id], found[parent]) }
   }
 
@@ -28,54 +45,226 @@ pub fn collapse_prices(tree: Tree, losses: [Int]) -> List<Price?> {
 // Returns the price at which each node would collapse if it were the root.
 fn branch_prices(tree: Tree, losses: [Int]) -> List<Price?> {
   require losses.size == tree.size()
+  claim result.size == tree.size()
+  claim every id, limit in result {
+    every price: Price {
+      is_under(price, limit) == (best_saving(tree, losses, price, id) > 0)
+    }
+  }
 
   var found = List.filled(tree.size(), some(Price.zero()))
   var links_in = List.filled(tree.size(), Heap<Link>())
-  for id in reverse tree.top_down {
+  for at, id in reverse tree.top_down {
+    invariant found.size == tree.size() and links_in.size == tree.size()
+    invariant every links in links_in { is_heap(links.items(), outlasts) }
+    invariant every node in 0..found.size {
+      if tree.ranks[node] < at { found[node] == Price.zero() and links_in[node].size == 0 }
+    }
+
+    invariant every node in 0..found.size {
+      every price: Price {
+        if tree.ranks[node] >= at {
+          is_under(price, found[node]) == (best_saving(tree, losses, price, node) > 0)
+        }
+      }
+    }
+
+    invariant every node in 0..found.size {
+      every price: Price {
+        if tree.ranks[node] >= at
+            and tree.parents[node] is some(parent)
+            and tree.ranks[parent] < at {
+          total_saving(links_in[node].items(), price) == best_saving(tree, losses, price, node)
+        }
+      }
+    }
+
     children = tree.children[id]
     if children.is_empty() { continue }
 
-    var links = Heap<Link>()
-    for child in children { merge(edit links, replace(edit links_in[child], Heap())) }
+    var links = take_links(edit links_in, children)
     found[id] = add_split(edit links, tree.split_gain(losses, id), children.size - 1)
+    prove every price: Price {
+      total_saving(links.items(), price) == best_saving(tree, losses, price, id)
+    } by {
+      saving_of_split(tree, losses, price, id)
+    }
+
     links_in[id] = links
   }
 
   found
 }
 
+// Moves the links of some branches into one heap.
+fn take_links(edit links_in: [Heap<Link>], branches: [Size]) -> Heap<Link> {
+  proved require every id in branches { id < links_in.size }
+  proved require every j in 0..branches.size {
+    every i in 0..j { branches[i] < branches[j] }
+  }
+
+  proved require every links in links_in { is_heap(links.items(), outlasts) }
+  claim is_heap(result.items(), outlasts)
+  claim every links in links_in { is_heap(links.items(), outlasts) }
+  claim every id in 0..links_in.size {
+    branches.has(id) or identical(links_in[id], (old links_in)[id])
+  }
+
+  claim every price: Price {
+    total_saving(result.items(), price)
+      == branches.sum(id => total_saving((old links_in)[id].items(), price))
+  }
+
+  var links = Heap<Link>()
+  for at, branch in branches {
+    invariant is_heap(links.items(), outlasts)
+    invariant every each in links_in { is_heap(each.items(), outlasts) }
+    invariant every id in 0..links_in.size {
+      branches[..at].has(id) or identical(links_in[id], (old links_in)[id])
+    }
+
+    invariant every price: Price {
+      total_saving(links.items(), price)
+        == branches[..at].sum(id => total_saving((old links_in)[id].items(), price))
+    }
+
+    merge(edit links, replace(edit links_in[branch], Heap()))
+  }
+
+  links
+}
+
 // Puts a split above the branches whose links are given, and returns the price at which it
 // collapses.
 fn add_split(edit links: Heap<Link>, split_gain: i128, split_leaves: Size) -> Price? {
+  proved require is_heap(links.items(), outlasts)
+  claim is_heap(links.items(), outlasts)
+  claim every price: Price {
+    total_saving(links.items(), price) == max(
+      0,
+      net_gain(split_gain, split_leaves, price) + total_saving((old links).items(), price),
+    )
+  }
+
+  claim every price: Price {
+    is_under(price, result) == (total_saving(links.items(), price) > 0)
+  }
+
   var gain = split_gain, extra_leaves = split_leaves
   while links.peek() is some(strongest) {
+    invariant is_heap(links.items(), outlasts) and extra_leaves >= 0
+    invariant every price: Price {
+      max(0, net_gain(gain, extra_leaves, price) + total_saving(links.items(), price)) == max(
+        0,
+        net_gain(split_gain, split_leaves, price) + total_saving((old links).items(), price),
+      )
+    }
+
+    decreases links.size
+
+    proof first_is_strongest(links.items())
     if gain > 0 and outlasts(Link { gain, extra_leaves }, strongest) { break }
+    prove every price: Price {
+      max(0, net_gain(gain, extra_leaves, price) + total_saving(links.items(), price)) == max(
+        0,
+        net_gain(gain + strongest.gain, extra_leaves + strongest.extra_leaves, price)
+          + total_saving(links.items(), price)
+          - strongest.saving(price),
+      )
+    } by {
+      go_together(gain, extra_leaves, strongest, links.items(), price)
+    }
+
+    spec before = links.items()
+    spec popped = strongest
     gain += strongest.gain
     extra_leaves += strongest.extra_leaves
     links.pop(outlasts)
+    prove every price: Price {
+      total_saving(links.items(), price) == total_saving(before, price) - popped.saving(price)
+    }
   }
 
   if gain <= 0 { return Price.zero() }
-  links.push(Link { gain, extra_leaves }, outlasts)
+  link = Link { gain, extra_leaves }
+  proof first_is_strongest(links.items())
+  prove every other in links.items() { not lasts_longer(other, link) } by {
+    lasting_chains(other, links.items()[0], link)
+  }
+
+  prove every price: Price {
+    link.saving(price) > 0 or total_saving(links.items(), price) == 0
+  } by {
+    weaker_save_nothing(link, links.items(), price)
+  }
+
+  push(edit links, link)
   if extra_leaves == 0 { none } else { prices.in_lowest_terms(gain, extra_leaves) }
 }
 
 // The smaller heap moves into the larger, or a deep tree would take quadratic time.
 fn merge(edit links: Heap<Link>, take others: Heap<Link>) {
+  proved require is_heap(links.items(), outlasts), is_heap(others.items(), outlasts)
+  claim is_heap(links.items(), outlasts)
+  claim every price: Price {
+    total_saving(links.items(), price)
+      == total_saving((old links).items(), price) + total_saving((old others).items(), price)
+  }
+
   var smaller = others
   if smaller.size > links.size { swap(edit links, edit smaller) }
-  for link in smaller.unordered() { links.push(link, outlasts) }
+  spec larger = links.items()
+  for at, link in smaller.unordered() {
+    invariant is_heap(links.items(), outlasts)
+    invariant every price: Price {
+      total_saving(links.items(), price)
+        == total_saving(larger, price) + total_saving(smaller.items()[..at], price)
+    }
+
+    push(edit links, link)
+  }
+}
+
+fn push(edit links: Heap<Link>, link: Link) {
+  proved require is_heap(links.items(), outlasts)
+  claim is_heap(links.items(), outlasts)
+  claim every price: Price {
+    total_saving(links.items(), price)
+      == total_saving((old links).items(), price) + link.saving(price)
+  }
+
+  proof lasting_is_an_order(links.items() + [link])
+  links.push(link, outlasts)
 }
 
 // Whether a collapses at a higher price than b does.
 fn outlasts(a: Link, b: Link) -> Bool {
+  claim result == lasts_longer(a, b)
+  claim never panics
+
   if b.extra_leaves == 0 { return false }
   a.extra_leaves == 0 or prices.is_less(b.gain, b.extra_leaves, a.gain, a.extra_leaves)
 }
 
 // Here none is above every price.
 fn lower_of(a: Price?, b: Price?) -> Price? {
+  claim every price: Price {
+    is_under(price, result) == (is_under(price, a) and is_under(price, b))
+  }
+
   first = a else return b
   second = b else return a
   if second.is_below(first) { b } else { a }
 }
+
+// A link saves its net gain until it collapses. At every price, a branch's links save between them
+// the most that the branch can, and that's the fact that each step above has to keep.
+spec fn Link.saving(self, price: Price) -> Int { max(0, net_gain(@gain, @extra_leaves, price)) }
+
+spec fn total_saving(links: [Link], price: Price) -> Int {
+  claim result >= 0
+
+  links.sum(link => link.saving(price))
+}
+
+spec fn lasts_longer(a: Link, b: Link) -> Bool { b.gain * a.extra_leaves < a.gain * b.extra_leaves }

@@ -63,3 +63,16 @@ pub fn is_less(a: i128, b: Int, c: i128, d: Int) -> Bool {
   if a / b != c / d { return a / b < c / d }
   (a % b) * d < (c % d) * b
 }
+
+// Whether a price is below a limit, where none is above every price.
+pub spec fn is_under(price: Price, limit: Price?) -> Bool {
+  top = limit else return true
+  price.numerator * top.denominator < top.numerator * price.denominator
+}
+
+// Cross-multiplying orders fractions, even if a denominator is 0.
+pub proof fn fractions_chain(a: Int, b: Int, c: Int, d: Int, e: Int, f: Int) {
+  require a >= 0, b >= 0, c >= 0, d >= 0, e >= 0, f >= 0, c + d > 0
+  claim if a * d < c * b and c * f <= e * d and e + f > 0 { a * f < e * b }
+  claim if a * d <= c * b and c * f < e * d and a + b > 0 { a * f < e * b }
+}

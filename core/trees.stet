@@ -128,5 +128,14 @@ pub fn Tree.root(self) -> Size { @top_down[0] }
 
 // How much less the children of a node lose, between them, than the node does.
 pub fn Tree.split_gain(self, losses: [Int], id: Size) -> i128 {
+  require losses.size == @parents.size, id < @parents.size
+  claim result == @exact_gain(losses, id)
+
   losses[id] - @children[id].sum(child => i128(losses[child]))
+}
+
+pub spec fn Tree.exact_gain(self, values: [Int], id: Int) -> Int {
+  require values.size == @parents.size, 0 <= id < @parents.size
+
+  values[id] - @children[id].sum(child => values[child])
 }
