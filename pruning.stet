@@ -5,7 +5,8 @@ pub module
 
 import ./core/links
 import ./core/prices
-import ./core/prunings
+import ./core/prunings { cost, is_pruning, is_within, leaf_total, leaves_of, roles_at }
+import ./core/savings { are_collapse_prices }
 import ./core/schedules { Schedule }
 import ./core/trees { Tree }
 
@@ -38,8 +39,14 @@ pub type Sequence {
   collapse_prices: List<Price?>,
   schedule: Schedule,
 }
+  claim are_collapse_prices(@collapse_prices, @tree, @losses)
 
 pub fn Sequence.new(nodes: [Node]) -> Sequence fails TreeError {
+  claim if succeeds {
+    result.parents() == nodes.map(node => node.parent)
+      and result.node_losses() == nodes.map(node => node.loss)
+  }
+
   tree = Tree(nodes.map(node => node.parent))
   losses = nodes.map(node => node.loss)
   collapse_prices = links.collapse_prices(tree, losses)
@@ -63,7 +70,29 @@ fn list_stages(tree: Tree, losses: [Int], schedule: Schedule) -> List<Stage> {
 // Returns the pruning whose loss plus `price` for each leaf is least. If several tie, it's the
 // smallest of them.
 pub fn Sequence.at(self, price: Price) -> Pruning {
+  claim result.roles == @roles_at(price) and is_pruning(result.roles, @parents())
+  claim result.leaves == leaves_of(result.roles)
+    and result.loss == leaf_total(result.roles, @node_losses())
+
+  // No pruning is cheaper, and one that's as cheap has all of this one's nodes.
+  claim every rival: List<Role> {
+    if is_pruning(rival, @parents()) {
+      spec extra = cost(rival, @node_losses(), price) - cost(result.roles, @node_losses(), price)
+      extra > 0 or (extra == 0 and is_within(result.roles, rival))
+    }
+  } by {
+    prunings.is_smallest_of_cheapest(@tree, @losses, @collapse_prices, price, result.roles, rival)
+  }
+
   prunings.at_price(@tree, @losses, @collapse_prices, price)
+}
+
+// Raising the price never brings a node back.
+pub proof fn nodes_never_return(sequence: Sequence, low: Price, high: Price) {
+  require not high.is_below(low)
+  claim is_within(sequence.at(high).roles, sequence.at(low).roles)
+
+  prunings.shrinks_as_price_rises(sequence.tree.parents, sequence.collapse_prices, low, high)
 }
 
 // Returns the lowest price at which a node isn't split, because it has collapsed or an ancestor
@@ -71,6 +100,9 @@ pub fn Sequence.at(self, price: Price) -> Pruning {
 // can only happen in a line of only children that starts at the root.
 pub fn Sequence.collapse_price(self, node: Int) -> Price? {
   require 0 <= node < @collapse_prices.size
+  claim every price: Price {
+    (@roles_at(price)[node] is :split) == prices.is_under(price, result)
+  }
 
   @collapse_prices[node]
 }
@@ -116,4 +148,15 @@ fn last_within(totals: [i128], margin: Int) -> Size {
   best = totals.min() else panic("there's a stage")
   totals.find_last_where(total => total - best <= margin)
     else panic("the best is within the margin")
+}
+
+// The claims above are written in these terms.
+
+pub spec fn Sequence.parents(self) -> [Int?] { @tree.parents }
+
+pub spec fn Sequence.node_losses(self) -> [Int] { @losses }
+
+// The roles that `at` returns.
+pub spec fn Sequence.roles_at(self, price: Price) -> [Role] {
+  roles_at(@tree.parents, @collapse_prices, price)
 }
