@@ -40,6 +40,14 @@ pub type Sequence {
   schedule: Schedule,
 }
   claim are_collapse_prices(@collapse_prices, @tree, @losses)
+    and @schedule.matches(@collapse_prices)
+  claim @stages.size == @schedule.starts.size
+  claim every at, stage in @stages {
+    spec roles = roles_at(@tree.parents, @collapse_prices, stage.price)
+    identical(stage.price, @schedule.starts[at])
+      and stage.loss == leaf_total(roles, @losses)
+      and stage.leaf_count == leaves_of(roles).size
+  }
 
 pub fn Sequence.new(nodes: [Node]) -> Sequence fails TreeError {
   claim if succeeds {
@@ -52,6 +60,16 @@ pub fn Sequence.new(nodes: [Node]) -> Sequence fails TreeError {
   collapse_prices = links.collapse_prices(tree, losses)
   schedule = Schedule(collapse_prices)
   stages = list_stages(tree, losses, schedule)
+  prove every at, stage in stages {
+    spec roles = roles_at(tree.parents, collapse_prices, stage.price)
+    stage.loss == leaf_total(roles, losses) and stage.leaf_count == leaves_of(roles).size
+  } by {
+    spec ones = List.filled(tree.size(), 1)
+    schedules.total_in_stage(schedule, tree, losses, collapse_prices, losses, at)
+    schedules.total_in_stage(schedule, tree, losses, collapse_prices, ones, at)
+    prunings.ones_count_leaves(roles_at(tree.parents, collapse_prices, stage.price), ones)
+  }
+
   Sequence { stages, tree, losses, collapse_prices, schedule }
 }
 
@@ -93,6 +111,39 @@ pub proof fn nodes_never_return(sequence: Sequence, low: Price, high: Price) {
   claim is_within(sequence.at(high).roles, sequence.at(low).roles)
 
   prunings.shrinks_as_price_rises(sequence.tree.parents, sequence.collapse_prices, low, high)
+}
+
+// The stages start at 0 and rise, and each has lost a split that the one before it had.
+pub proof fn stages_are_distinct(sequence: Sequence, at: Int) {
+  require 0 < at < sequence.stages.size
+
+  spec before = sequence.stages[at - 1].price
+  spec after = sequence.stages[at].price
+  claim before.is_below(after) and sequence.roles_at(before) != sequence.roles_at(after)
+
+  schedules.splits_in_stage(sequence.schedule, sequence.collapse_prices, before, at - 1)
+  schedules.splits_in_stage(sequence.schedule, sequence.collapse_prices, after, at)
+  prunings.roles_follow(sequence.tree, sequence.losses, sequence.collapse_prices, before)
+  prunings.roles_follow(sequence.tree, sequence.losses, sequence.collapse_prices, after)
+  if sequence.schedule.ends.find(at) is some(id) {
+    prove sequence.roles_at(before)[id] != sequence.roles_at(after)[id]
+  }
+}
+
+// The stages miss no pruning: from 0 up, it only changes at their prices.
+pub proof fn stages_are_complete(sequence: Sequence, at: Int, price: Price) {
+  require 0 <= at < sequence.stages.size, not price.is_below(sequence.stages[at].price)
+  require at + 1 == sequence.stages.size or price.is_below(sequence.stages[at + 1].price)
+  claim sequence.stages[0].price.numerator == 0
+  claim sequence.roles_at(price) == sequence.roles_at(sequence.stages[at].price)
+
+  schedules.splits_in_stage(sequence.schedule, sequence.collapse_prices, price, at)
+  schedules.splits_in_stage(
+    sequence.schedule,
+    sequence.collapse_prices,
+    sequence.stages[at].price,
+    at,
+  )
 }
 
 // Returns the lowest price at which a node isn't split, because it has collapsed or an ancestor

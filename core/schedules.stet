@@ -1,6 +1,10 @@
 // Numbers the stages of the sequence, and adds up a value over the leaves of each.
 
-import ./prices { Price }
+part proofs/schedules
+
+import ./prices { Price, is_under }
+import ./prunings { leaf_total, leaf_total_telescopes, roles_at, roles_follow }
+import ./savings { are_collapse_prices }
 import ./trees { Tree }
 
 pub type Schedule {
@@ -8,28 +12,91 @@ pub type Schedule {
   pub readonly starts: List<Price>,
 
   // For each node, the first stage in which it isn't split, or `starts.size` if there's none.
-  ends: List<Size>,
+  pub readonly ends: List<Size>,
+}
+  claim are_rising(@starts)
+  claim every end in @ends { end <= @starts.size }
+
+pub spec fn are_rising(starts: [Price]) -> Bool {
+  starts.size > 0 and starts[0].numerator == 0 and every j in 0..starts.size {
+    every i in 0..j { is_under(starts[i], starts[j]) }
+  }
+}
+
+// Whether a price is at or above a stage's start, and below the next one's.
+pub spec fn Schedule.is_in_stage(self, price: Price, stage: Int) -> Bool {
+  0 <= stage < @starts.size
+    and not is_under(price, @starts[stage])
+    and is_under(price, @starts.get(stage + 1))
+}
+
+// Each node ends in the stage that starts at its collapse price, and some node ends in each stage
+// after the first.
+pub spec fn Schedule.matches(self, collapse_prices: [Price?]) -> Bool {
+  (every stage in 1..@starts.size { @ends.has(stage) })
+    and @ends.size == collapse_prices.size
+    and every id, end in @ends {
+      match collapse_prices[id] {
+        some(limit) => end < @starts.size and is_same(@starts[end], limit)
+        none => end == @starts.size
+      }
+    }
+}
+
+spec fn is_same(a: Price, b: Price) -> Bool {
+  a.numerator * b.denominator == b.numerator * a.denominator
 }
 
 pub fn Schedule.new(collapse_prices: [Price?]) -> Schedule {
+  claim result.matches(collapse_prices)
+
   starts = distinct_prices(collapse_prices)
   ends: List<Size> = collapse_prices.map(found => match found {
-    some(price) => starts.partition_point(start => start.is_below(price))
+    some(price) => stage_starting_at(starts, price)
     none => starts.size
   })
 
   Schedule { starts, ends }
 }
 
+fn stage_starting_at(starts: [Price], price: Price) -> Size {
+  claim if are_rising(starts) and (any start in starts { is_same(start, price) }) {
+    result < starts.size and is_same(starts[result], price)
+  }
+
+  starts.partition_point(start => start.is_below(price))
+}
+
 fn distinct_prices(collapse_prices: [Price?]) -> List<Price> {
+  claim are_rising(result)
+  claim every at in 1..result.size { collapse_prices.has(result[at]) }
+  claim every limit in collapse_prices {
+    if limit is some(price) {
+      any start in result { is_same(start, price) }
+    }
+  }
+
   var found = List<Price>()
-  for collapse_price in collapse_prices {
+  for at, collapse_price in collapse_prices {
+    invariant every price in found { collapse_prices.has(price) }
+    invariant every limit in collapse_prices[..at] {
+      if limit is some(price) { price.numerator == 0 or found.has(price) }
+    }
+
     if collapse_price is some(price) and price.numerator > 0 { found.push(price) }
   }
 
+  proof prices.prices_are_ordered(found)
   found.sort_with((a, b) => a.is_below(b))
   var starts: List<Price> = [Price.zero()]
-  for price in found {
+  for at, price in found {
+    invariant are_rising(starts)
+    invariant every done in 1..starts.size { collapse_prices.has(starts[done]) }
+    invariant every later in found[at..] { not is_under(later, starts[starts.size - 1]) }
+    invariant every done in found[..at] {
+      any start in starts { is_same(start, done) }
+    }
+
     if starts[starts.size - 1].is_below(price) { starts.push(price) }
   }
 
@@ -40,19 +107,43 @@ fn distinct_prices(collapse_prices: [Price?]) -> List<Price> {
 // each of the stage's splits gains, so one pass over the nodes serves every stage.
 pub fn Schedule.leaf_totals(self, tree: Tree, values: [Int]) -> List<i128> {
   require values.size == tree.size(), @ends.size == tree.size()
+  claim result.size == @starts.size
+  claim every stage, total in result {
+    total == values[tree.top_down[0]] - @gain_in_stage(tree, values, stage)
+  }
 
   var gain_ending = List.filled(@starts.size + 1, i128(0))
   for id, end in @ends {
+    invariant gain_ending.size == @starts.size + 1
+    invariant every stage in 1..gain_ending.size {
+      gain_ending[stage] == range_list(0, id)
+        .sum(node => if @ends[node] == stage { tree.exact_gain(values, node) } else { 0 })
+    }
+
     if end > 0 { gain_ending[end] += tree.split_gain(values, id) }
   }
 
   var totals = List.filled(@starts.size, i128(0)), total = i128(values[tree.root()])
   for stage in reverse 0..@starts.size {
+    invariant totals.size == @starts.size
+    invariant total == values[tree.top_down[0]] - @gain_in_stage(tree, values, stage)
+    invariant every done in stage..totals.size {
+      totals[done] == values[tree.top_down[0]] - @gain_in_stage(tree, values, done)
+    }
+
     total -= gain_ending[stage + 1]
     totals[stage] = total
   }
 
   totals
+}
+
+// What the splits of a stage gain between them.
+pub spec fn Schedule.gain_in_stage(self, tree: Tree, values: [Int], stage: Int) -> Int {
+  require values.size == tree.parents.size, @ends.size == values.size
+
+  range_list(0, values.size)
+    .sum(id => if stage < @ends[id] { tree.exact_gain(values, id) } else { 0 })
 }
 
 // Returns, for each stage, the nodes that have children and become leaves in it.

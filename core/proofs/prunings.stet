@@ -206,3 +206,8 @@ spec fn below(tree: Tree, roles: [Role], values: [Int], id: Int) -> Int {
 spec fn kept(tree: Tree, roles: [Role], values: [Int], child: Int) -> Int {
   range_list(0, roles.size).sum(id => edge(tree, roles, values, id, child))
 }
+
+pub proof fn ones_count_leaves(roles: [Role], ones: [Int]) {
+  require ones.size == roles.size, every one in ones { one == 1 }
+  claim leaf_total(roles, ones) == leaves_of(roles).size
+}
