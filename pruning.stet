@@ -179,6 +179,14 @@ pub ValidationError is Shown {
 // Returns each stage's validation loss. `node_losses` has, for each node, the validation loss that
 // would result from stopping there.
 pub fn Sequence.validation_losses(self, node_losses: [Int]) -> List<i128> fails ValidationError {
+  claim fails == (node_losses.size != @parents().size)
+  claim if succeeds { result.size == @stages.size }
+  claim if succeeds {
+    every at, total in result { total == @stage_total(at, node_losses) }
+  } by {
+    schedules.total_in_stage(@schedule, @tree, @losses, @collapse_prices, node_losses, at)
+  }
+
   if node_losses.size != @tree.size() { fail :not_one_loss_per_node }
   @schedule.leaf_totals(@tree, node_losses)
 }
@@ -186,6 +194,30 @@ pub fn Sequence.validation_losses(self, node_losses: [Int]) -> List<i128> fails 
 // Picks the smallest pruning in the sequence whose validation loss is at most `margin` above the
 // best of them.
 pub fn Sequence.choose(self, node_losses: [Int], margin: Int = 0) -> Choice fails ValidationError {
+  claim fails == (margin < 0 or node_losses.size != @parents().size)
+  claim if succeeds {
+    result.stage < @stages.size
+      and result.pruning == @at(@stages[result.stage].price)
+      and result.validation_loss == leaf_total(result.pruning.roles, node_losses)
+  }
+
+  // It's within the margin, and every stage that's within the margin has all of its nodes.
+  claim if succeeds { @is_within_margin(result.stage, node_losses, margin) }
+  claim if succeeds {
+    every at, stage in @stages {
+      if @is_within_margin(at, node_losses, margin) {
+        is_within(result.pruning.roles, @roles_at(stage.price))
+      }
+    }
+  } by {
+    prunings.shrinks_as_price_rises(
+      @tree.parents,
+      @collapse_prices,
+      stage.price,
+      @stages[result.stage].price,
+    )
+  }
+
   if margin < 0 { fail :negative_margin }
 
   totals = @validation_losses(node_losses)
@@ -195,6 +227,10 @@ pub fn Sequence.choose(self, node_losses: [Int], margin: Int = 0) -> Choice fail
 
 fn last_within(totals: [i128], margin: Int) -> Size {
   require not totals.is_empty(), margin >= 0
+  claim result < totals.size and every total in totals { totals[result] <= total + margin }
+  claim every at in result + 1..totals.size {
+    any total in totals { totals[at] > total + margin }
+  }
 
   best = totals.min() else panic("there's a stage")
   totals.find_last_where(total => total - best <= margin)
@@ -210,4 +246,19 @@ pub spec fn Sequence.node_losses(self) -> [Int] { @losses }
 // The roles that `at` returns.
 pub spec fn Sequence.roles_at(self, price: Price) -> [Role] {
   roles_at(@tree.parents, @collapse_prices, price)
+}
+
+// The sum of some losses over a stage's leaves.
+pub spec fn Sequence.stage_total(self, at: Int, node_losses: [Int]) -> Int {
+  require 0 <= at < @stages.size, node_losses.size == @parents().size
+
+  leaf_total(@roles_at(@stages[at].price), node_losses)
+}
+
+pub spec fn Sequence.is_within_margin(self, at: Int, node_losses: [Int], margin: Int) -> Bool {
+  require 0 <= at < @stages.size, node_losses.size == @parents().size
+
+  every other in 0..@stages.size {
+    @stage_total(at, node_losses) <= @stage_total(other, node_losses) + margin
+  }
 }
