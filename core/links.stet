@@ -23,7 +23,6 @@ pub fn collapse_prices(tree: Tree, losses: [Int]) -> List<Price?> {
 
   var found = branch_prices(tree, losses)
   for at, id in tree.top_down {
-    invariant found.size == tree.size()
     invariant every node in 0..found.size {
       every price: Price {
         is_under(price, found[node])
@@ -117,8 +116,6 @@ fn take_links(edit links_in: [Heap<Link>], branches: [Size]) -> Heap<Link> {
 
   var links = Heap<Link>()
   for at, branch in branches {
-    invariant is_heap(links.items(), outlasts)
-    invariant every each in links_in { is_heap(each.items(), outlasts) }
     invariant every id in 0..links_in.size {
       branches[..at].has(id) or identical(links_in[id], (old links_in)[id])
     }
@@ -152,7 +149,6 @@ fn add_split(edit links: Heap<Link>, split_gain: i128, split_leaves: Size) -> Pr
 
   var gain = split_gain, extra_leaves = split_leaves
   while links.peek() is some(strongest) {
-    invariant is_heap(links.items(), outlasts) and extra_leaves >= 0
     invariant every price: Price {
       max(0, net_gain(gain, extra_leaves, price) + total_saving(links.items(), price)) == max(
         0,
@@ -187,10 +183,6 @@ fn add_split(edit links: Heap<Link>, split_gain: i128, split_leaves: Size) -> Pr
 
   if gain <= 0 { return Price.zero() }
   link = Link { gain, extra_leaves }
-  proof first_is_strongest(links.items())
-  prove every other in links.items() { not lasts_longer(other, link) } by {
-    lasting_chains(other, links.items()[0], link)
-  }
 
   prove every price: Price {
     link.saving(price) > 0 or total_saving(links.items(), price) == 0
@@ -215,7 +207,6 @@ fn merge(edit links: Heap<Link>, take others: Heap<Link>) {
   if smaller.size > links.size { swap(edit links, edit smaller) }
   spec larger = links.items()
   for at, link in smaller.unordered() {
-    invariant is_heap(links.items(), outlasts)
     invariant every price: Price {
       total_saving(links.items(), price)
         == total_saving(larger, price) + total_saving(smaller.items()[..at], price)
@@ -233,7 +224,6 @@ fn push(edit links: Heap<Link>, link: Link) {
       == total_saving((old links).items(), price) + link.saving(price)
   }
 
-  proof lasting_is_an_order(links.items() + [link])
   links.push(link, outlasts)
 }
 

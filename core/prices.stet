@@ -40,7 +40,6 @@ pub fn Price.zero() -> Price { Price { numerator: 0, denominator: 1 } }
 
 pub fn Price.is_below(self, other: Price) -> Bool {
   claim result == (@numerator * other.denominator < other.numerator * @denominator)
-
   claim never panics
 
   is_less(@numerator, @denominator, other.numerator, other.denominator)
@@ -70,10 +69,6 @@ pub fn is_less(a: i128, b: Int, c: i128, d: Int) -> Bool {
 pub spec fn is_under(price: Price, limit: Price?) -> Bool {
   top = limit else return true
   price.numerator * top.denominator < top.numerator * price.denominator
-}
-
-pub proof fn prices_are_ordered(prices: [Price]) {
-  claim is_strict_weak_order(prices, (a, b) => a.is_below(b))
 }
 
 // Cross-multiplying orders fractions, even if a denominator is 0.

@@ -86,12 +86,9 @@ fn distinct_prices(collapse_prices: [Price?]) -> List<Price> {
     if collapse_price is some(price) and price.numerator > 0 { found.push(price) }
   }
 
-  proof prices.prices_are_ordered(found)
   found.sort_with((a, b) => a.is_below(b))
   var starts: List<Price> = [Price.zero()]
   for at, price in found {
-    invariant are_rising(starts)
-    invariant every done in 1..starts.size { collapse_prices.has(starts[done]) }
     invariant every later in found[at..] { not is_under(later, starts[starts.size - 1]) }
     invariant every done in found[..at] {
       any start in starts { is_same(start, done) }

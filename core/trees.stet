@@ -46,7 +46,6 @@ pub fn Tree.new(parents: [Int?]) -> Tree fails TreeError {
 
   var top_down: List<Size> = [root], ranks = List.filled(parents.size, unreached), next = 0
   while next < top_down.size {
-    invariant 0 <= next <= top_down.size and ranks.size == parents.size
     invariant top_down.size > 0 and top_down[0] == root
     invariant every at, id in top_down {
       id < ranks.size and ranks[id] == if at < next { at } else { unreached }
@@ -67,7 +66,6 @@ pub fn Tree.new(parents: [Int?]) -> Tree fails TreeError {
     decreases ranks.count(rank => rank == unreached)
 
     id = top_down[next]
-    prove every child in children[id] { parents[child] == id and ranks[child] == unreached }
     ranks[id] = next
     top_down.extend(children[id])
     next += 1

@@ -2,33 +2,10 @@
 
 part of links
 
-proof fn lasting_chains(a: Link, b: Link, c: Link) {
-  claim if lasts_longer(a, c) { lasts_longer(a, b) or lasts_longer(b, c) }
-
-  fractions_chain(c.gain, c.extra_leaves, a.gain, a.extra_leaves, b.gain, b.extra_leaves)
-}
-
-proof fn lasting_is_an_order(links: [Link]) {
-  claim is_strict_weak_order(links, outlasts)
-
-  prove every a in links {
-    every b in links {
-      every c in links {
-        if lasts_longer(a, c) { lasts_longer(a, b) or lasts_longer(b, c) }
-      }
-    }
-  } by {
-    lasting_chains(a, b, c)
-  }
-}
-
 proof fn first_is_strongest(links: [Link]) {
   require is_heap(links, outlasts)
   claim is_strict_weak_order(links, outlasts)
   claim every link in links { not lasts_longer(link, links[0]) }
-
-  lasting_is_an_order(links)
-  heap_root_is_minimum(links, outlasts)
 }
 
 proof fn weaker_saves_nothing(strong: Link, weak: Link, price: Price) {

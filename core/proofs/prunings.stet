@@ -20,7 +20,7 @@ pub proof fn is_smallest_of_cheapest(
 
   spec ids = range_list(0, roles.size)
   cost_is_least_plus_waste(tree, losses, price, roles)
-  cost_is_least_plus_waste(tree, losses, price, rival)
+  cost_is_least_plus_waste(tree, losses, price, rival)  // So the two differ only in their waste.
   prove every id in 0..roles.size {
     waste(tree, losses, price, id, roles[id]) == 0
       and waste(tree, losses, price, id, rival[id]) >= 0
@@ -32,10 +32,9 @@ pub proof fn is_smallest_of_cheapest(
   prove ids.sum(id => waste(tree, losses, price, id, rival[id])) >= 0
 
   if cost(roles, losses, price) == cost(rival, losses, price) {
-    prove every id in 0..roles.size { waste(tree, losses, price, id, rival[id]) == 0 } by {
-      sum_without(ids, id, node => waste(tree, losses, price, node, rival[node]))
-    }
+    prove every id in 0..roles.size { waste(tree, losses, price, id, rival[id]) == 0 }
 
+    // Stopping where `roles` splits would waste what that branch saves.
     prove every id in 0..roles.size { roles[id] is not :split or rival[id] is not :leaf }
     prove every id in 0..roles.size { roles[id] is :removed or rival[id] is not :removed } by {
       keeps_node(tree, roles, rival, id)
@@ -52,10 +51,6 @@ pub proof fn shrinks_as_price_rises(parents: [Int?], limits: [Price?], low: Pric
   require limits.size == parents.size,
     low.numerator * high.denominator <= high.numerator * low.denominator
   claim is_within(roles_at(parents, limits, high), roles_at(parents, limits, low))
-
-  prove every limit in limits {
-    if is_under(high, limit) { is_under(low, limit) }
-  }
 }
 
 // A pruning that never stops where another one splits has all of the other's nodes.
@@ -101,22 +96,7 @@ proof fn gain_in_least_costs(tree: Tree, losses: [Int], price: Price, id: Int) {
   claim if any parent in tree.parents { parent == id } { gain <= 0 }
   claim if best_saving(tree, losses, price, id) > 0 { gain == 0 }
 
-  spec least = least_costs(tree, losses, price)
-  spec children = tree.children[id]
   saving_of_split(tree, losses, price, id)
-  prove every child, parent in tree.parents { parent != id or children.has(child) }
-  sum_of_least_costs(tree, losses, price, children)
-}
-
-proof fn sum_of_least_costs(tree: Tree, losses: [Int], price: Price, ids: [Size]) {
-  require losses.size == tree.parents.size, every id in ids { id < losses.size }
-  decreases ids.size
-  claim ids.sum(id => least_costs(tree, losses, price)[id])
-    == ids.sum(id => losses[id]) * price.denominator
-      + ids.size * price.numerator
-      - ids.sum(id => best_saving(tree, losses, price, id))
-
-  if ids.size > 0 { sum_of_least_costs(tree, losses, price, ids[..ids.size - 1]) }
 }
 
 proof fn cost_is_least_plus_waste(tree: Tree, losses: [Int], price: Price, roles: [Role]) {

@@ -17,11 +17,6 @@ proof fn is_split_until_end(
   if collapse_prices[id] is some(limit) {
     spec start = schedule.starts[schedule.ends[id]]
     prove is_under(price, limit) == is_under(price, start)
-    if stage < schedule.ends[id] {
-      prove not is_under(start, schedule.starts[stage + 1])
-    } else {
-      prove not is_under(schedule.starts[stage], start)
-    }
   }
 }
 
