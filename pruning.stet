@@ -3,6 +3,8 @@
 
 pub module
 
+part laws
+
 import ./core/links
 import ./core/prices
 import ./core/prunings { cost, is_pruning, is_within, leaf_total, leaves_of, roles_at }
@@ -52,7 +54,7 @@ pub type Sequence {
 pub fn Sequence.new(nodes: [Node]) -> Sequence fails TreeError {
   claim if succeeds {
     result.parents() == nodes.map(node => node.parent)
-      and result.node_losses() == nodes.map(node => node.loss)
+      and result.training_losses() == nodes.map(node => node.loss)
   }
 
   tree = Tree(nodes.map(node => node.parent))
@@ -90,12 +92,13 @@ fn list_stages(tree: Tree, losses: [Int], schedule: Schedule) -> List<Stage> {
 pub fn Sequence.at(self, price: Price) -> Pruning {
   claim result.roles == @roles_at(price) and is_pruning(result.roles, @parents())
   claim result.leaves == leaves_of(result.roles)
-    and result.loss == leaf_total(result.roles, @node_losses())
+    and result.loss == leaf_total(result.roles, @training_losses())
 
   // No pruning is cheaper, and one that's as cheap has all of this one's nodes.
   claim every rival: List<Role> {
     if is_pruning(rival, @parents()) {
-      spec extra = cost(rival, @node_losses(), price) - cost(result.roles, @node_losses(), price)
+      spec extra =
+        cost(rival, @training_losses(), price) - cost(result.roles, @training_losses(), price)
       extra > 0 or (extra == 0 and is_within(result.roles, rival))
     }
   } by {
@@ -103,47 +106,6 @@ pub fn Sequence.at(self, price: Price) -> Pruning {
   }
 
   prunings.at_price(@tree, @losses, @collapse_prices, price)
-}
-
-// Raising the price never brings a node back.
-pub proof fn nodes_never_return(sequence: Sequence, low: Price, high: Price) {
-  require not high.is_below(low)
-  claim is_within(sequence.at(high).roles, sequence.at(low).roles)
-
-  prunings.shrinks_as_price_rises(sequence.tree.parents, sequence.collapse_prices, low, high)
-}
-
-// The stages start at 0 and rise, and each has lost a split that the one before it had.
-pub proof fn stages_are_distinct(sequence: Sequence, at: Int) {
-  require 0 < at < sequence.stages.size
-
-  spec before = sequence.stages[at - 1].price
-  spec after = sequence.stages[at].price
-  claim before.is_below(after) and sequence.roles_at(before) != sequence.roles_at(after)
-
-  schedules.splits_in_stage(sequence.schedule, sequence.collapse_prices, before, at - 1)
-  schedules.splits_in_stage(sequence.schedule, sequence.collapse_prices, after, at)
-  prunings.roles_follow(sequence.tree, sequence.losses, sequence.collapse_prices, before)
-  prunings.roles_follow(sequence.tree, sequence.losses, sequence.collapse_prices, after)
-  if sequence.schedule.ends.find(at) is some(id) {
-    prove sequence.roles_at(before)[id] != sequence.roles_at(after)[id]
-  }
-}
-
-// The stages miss no pruning: from 0 up, it only changes at their prices.
-pub proof fn stages_are_complete(sequence: Sequence, at: Int, price: Price) {
-  require 0 <= at < sequence.stages.size, not price.is_below(sequence.stages[at].price)
-  require at + 1 == sequence.stages.size or price.is_below(sequence.stages[at + 1].price)
-  claim sequence.stages[0].price.numerator == 0
-  claim sequence.roles_at(price) == sequence.roles_at(sequence.stages[at].price)
-
-  schedules.splits_in_stage(sequence.schedule, sequence.collapse_prices, price, at)
-  schedules.splits_in_stage(
-    sequence.schedule,
-    sequence.collapse_prices,
-    sequence.stages[at].price,
-    at,
-  )
 }
 
 // Returns the lowest price at which a node isn't split, because it has collapsed or an ancestor
@@ -241,7 +203,7 @@ fn last_within(totals: [i128], margin: Int) -> Size {
 
 pub spec fn Sequence.parents(self) -> [Int?] { @tree.parents }
 
-pub spec fn Sequence.node_losses(self) -> [Int] { @losses }
+pub spec fn Sequence.training_losses(self) -> [Int] { @losses }
 
 // The roles that `at` returns.
 pub spec fn Sequence.roles_at(self, price: Price) -> [Role] {

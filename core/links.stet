@@ -137,10 +137,8 @@ fn add_split(edit links: Heap<Link>, split_gain: i128, split_leaves: Size) -> Pr
   proved require is_heap(links.items(), outlasts)
   claim is_heap(links.items(), outlasts)
   claim every price: Price {
-    total_saving(links.items(), price) == max(
-      0,
-      net_gain(split_gain, split_leaves, price) + total_saving((old links).items(), price),
-    )
+    total_saving(links.items(), price)
+      == saving_with(split_gain, split_leaves, (old links).items(), price)
   }
 
   claim every price: Price {
@@ -150,27 +148,16 @@ fn add_split(edit links: Heap<Link>, split_gain: i128, split_leaves: Size) -> Pr
   var gain = split_gain, extra_leaves = split_leaves
   while links.peek() is some(strongest) {
     invariant every price: Price {
-      max(0, net_gain(gain, extra_leaves, price) + total_saving(links.items(), price)) == max(
-        0,
-        net_gain(split_gain, split_leaves, price) + total_saving((old links).items(), price),
-      )
+      saving_with(gain, extra_leaves, links.items(), price)
+        == saving_with(split_gain, split_leaves, (old links).items(), price)
     }
 
     decreases links.size
 
     proof first_is_strongest(links.items())
     if gain > 0 and outlasts(Link { gain, extra_leaves }, strongest) { break }
-    prove every price: Price {
-      max(0, net_gain(gain, extra_leaves, price) + total_saving(links.items(), price)) == max(
-        0,
-        net_gain(gain + strongest.gain, extra_leaves + strongest.extra_leaves, price)
-          + total_saving(links.items(), price)
-          - strongest.saving(price),
-      )
-    } by {
-      go_together(gain, extra_leaves, strongest, links.items(), price)
-    }
 
+    proof go_together(gain, extra_leaves, strongest, links.items())
     spec before = links.items()
     spec popped = strongest
     gain += strongest.gain
@@ -255,6 +242,11 @@ spec fn total_saving(links: [Link], price: Price) -> Int {
   claim result >= 0
 
   links.sum(link => link.saving(price))
+}
+
+// The most that can be saved by some splits together with the links below them.
+spec fn saving_with(gain: Int, extra_leaves: Int, links: [Link], price: Price) -> Int {
+  max(0, net_gain(gain, extra_leaves, price) + total_saving(links, price))
 }
 
 spec fn lasts_longer(a: Link, b: Link) -> Bool { b.gain * a.extra_leaves < a.gain * b.extra_leaves }

@@ -29,22 +29,21 @@ proof fn weaker_save_nothing(strong: Link, links: [Link], price: Price) {
 
 // If a split doesn't outlast the strongest link below it, then nothing is saved once that link has
 // collapsed, so the two can be treated as one.
-proof fn go_together(gain: Int, extra_leaves: Int, strongest: Link, links: [Link], price: Price) {
-  require extra_leaves >= 0,
-    gain <= 0 or gain * strongest.extra_leaves <= strongest.gain * extra_leaves
+proof fn go_together(gain: Int, extra_leaves: Int, strongest: Link, links: [Link]) {
+  require extra_leaves >= 0
+  require gain <= 0 or gain * strongest.extra_leaves <= strongest.gain * extra_leaves
   require every link in links { not lasts_longer(link, strongest) }
-  claim max(0, net_gain(gain, extra_leaves, price) + total_saving(links, price)) == max(
-    0,
-    net_gain(gain + strongest.gain, extra_leaves + strongest.extra_leaves, price)
-      + total_saving(links, price)
-      - strongest.saving(price),
-  )
-
-  weaker_save_nothing(strongest, links, price)
-  if gain > 0 {
-    fractions_chain(
-      price.numerator, price.denominator, gain, extra_leaves, strongest.gain,
-      strongest.extra_leaves,
-    )
+  claim every price: Price {
+    spec joined = net_gain(gain + strongest.gain, extra_leaves + strongest.extra_leaves, price)
+    spec others = total_saving(links, price) - strongest.saving(price)
+    saving_with(gain, extra_leaves, links, price) == max(0, joined + others)
+  } by {
+    weaker_save_nothing(strongest, links, price)
+    if gain > 0 {
+      fractions_chain(
+        price.numerator, price.denominator, gain, extra_leaves, strongest.gain,
+        strongest.extra_leaves,
+      )
+    }
   }
 }

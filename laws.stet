@@ -1,0 +1,44 @@
+// The rules that compare a sequence's prunings with each other.
+
+part of pruning
+
+// Raising the price never brings a node back.
+pub proof fn nodes_never_return(sequence: Sequence, low: Price, high: Price) {
+  require not high.is_below(low)
+  claim is_within(sequence.at(high).roles, sequence.at(low).roles)
+
+  prunings.shrinks_as_price_rises(sequence.tree.parents, sequence.collapse_prices, low, high)
+}
+
+// Each stage starts at a higher price than the one before it, and has a different pruning.
+pub proof fn stages_are_distinct(sequence: Sequence, at: Int) {
+  require 0 < at < sequence.stages.size
+
+  spec before = sequence.stages[at - 1].price
+  spec after = sequence.stages[at].price
+  claim before.is_below(after) and sequence.roles_at(before) != sequence.roles_at(after)
+
+  schedules.splits_in_stage(sequence.schedule, sequence.collapse_prices, before, at - 1)
+  schedules.splits_in_stage(sequence.schedule, sequence.collapse_prices, after, at)
+  prunings.roles_follow(sequence.tree, sequence.losses, sequence.collapse_prices, before)
+  prunings.roles_follow(sequence.tree, sequence.losses, sequence.collapse_prices, after)
+  if sequence.schedule.ends.find(at) is some(id) {
+    prove sequence.roles_at(before)[id] != sequence.roles_at(after)[id]
+  }
+}
+
+// The stages miss no pruning: from 0 up, it only changes at their prices.
+pub proof fn stages_are_complete(sequence: Sequence, at: Int, price: Price) {
+  require 0 <= at < sequence.stages.size, not price.is_below(sequence.stages[at].price)
+  require at + 1 == sequence.stages.size or price.is_below(sequence.stages[at + 1].price)
+  claim sequence.stages[0].price.numerator == 0
+  claim sequence.roles_at(price) == sequence.roles_at(sequence.stages[at].price)
+
+  schedules.splits_in_stage(sequence.schedule, sequence.collapse_prices, price, at)
+  schedules.splits_in_stage(
+    sequence.schedule,
+    sequence.collapse_prices,
+    sequence.stages[at].price,
+    at,
+  )
+}
