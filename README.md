@@ -1,3 +1,64 @@
 # pruning
 
-Computes the whole sequence of best prunings of any tree as the price of a leaf rises, and picks among them using separate validation losses.
+Computes the whole sequence of best prunings of any tree as the price of a leaf rises, and picks among them using separate validation losses. This is weakest-link (cost-complexity) pruning with exact fractions, for decision trees, nested clusters and adaptive partitions.
+
+Add it to your program with `stet add PATH/TO/pruning trees/pruning`.
+
+```
+import trees/pruning { Node, Price, Sequence }
+
+fn main() {
+  // Each node has its parent's position, and the loss that would result from stopping there.
+  sequence = Sequence([
+    Node { parent: none, loss: 60 },
+    Node { parent: 0, loss: 20 },
+    Node { parent: 0, loss: 20 },
+    Node { parent: 1, loss: 8 },
+    Node { parent: 1, loss: 10 },
+    Node { parent: 2, loss: 7 },
+    Node { parent: 2, loss: 7 },
+  ])
+
+  Console.print("{sequence.stages.map(stage => stage.price)}")  // [0, 2, 6, 20]
+  Console.print("{sequence.at(Price(7, 2)).leaves}")            // [1, 5, 6]
+
+  // The stages' validation losses are 46, 42, 46 and 70.
+  held_out = [70, 21, 25, 12, 13, 10, 11]
+  Console.print("{sequence.choose(held_out).pruning.leaves}")             // [1, 5, 6]
+  Console.print("{sequence.choose(held_out, margin: 4).pruning.leaves}")  // [1, 2]
+}
+```
+
+demo/main.stet is a longer example, which prunes a decision tree.
+
+| Call | What it gives |
+|-|-|
+| `Sequence(nodes)` | The sequence. It fails with a `TreeError` unless the nodes form one tree. |
+| `sequence.stages` | Each best pruning, from price 0 up: the `price` at which it starts, its `loss`, its `leaf_count` and the nodes that `collapsed` into leaves there. |
+| `sequence.at(price)` | The best pruning at a price: its `leaves`, its `loss`, and `roles`, which says whether each node is `:split`, a `:leaf` or `:removed`. |
+| `sequence.collapse_price(node)` | The lowest price at which a node isn't split, or none if no price is that high. |
+| `sequence.validation_losses(node_losses)` | Each stage's validation loss, from one validation loss for each node. |
+| `sequence.choose(node_losses, margin = 0)` | The smallest stage whose validation loss is at most `margin` above the best. |
+| `Price(numerator, denominator = 1)` | An exact price, which can't be negative. Compare two with `==` or `is_below`. |
+
+Nodes may come in any order and have any number of children, and a split may make the loss worse. A loss is any Int. It's a total and not an average, since a pruning's loss is the sum of its leaves'. A split into an only child adds no leaf, so it goes only if it gains nothing or an ancestor collapses.
+
+Building the sequence takes O(n log² n) time at worst, and the calls that take a price or validation losses take O(n). Nothing recurses, so a tree can be of any depth. A million nodes take about a second and 250 MB.
+
+## What's proved
+For every tree that's accepted, every price and every call that returns:
+- No pruning has less loss plus price of leaves than the one that `at` returns, and any that ties with it has all of its nodes. Its `leaves` and `loss` are those of its `roles`.
+- Raising the price never brings a node back.
+- A node is split at just the prices below its `collapse_price`, compared as exact fractions.
+- The stages start at 0 and rise, and the pruning changes at their prices and nowhere else. Each stage's loss, leaf count and validation loss are those of its pruning.
+- `choose` returns a stage that's within the margin of the best validation loss, and every other stage within the margin has all of its nodes. It fails only for a negative margin or the wrong number of losses.
+
+The claims are in pruning.stet and laws.stet, and the terms that they use are defined in core/prunings.stet.
+
+## What's only tested
+- Every tree is accepted, and each refusal gives the right reason.
+- Each stage's `collapsed` list is right. The tests compare the stages with those of collapsing the weakest link again and again, where the package finds them in one pass.
+- A `Price` is in lowest terms, which `==` relies on.
+- Calls finish in good time, and without a panic.
+
+Sums have 128 bits, which no list of losses that fits in memory can overflow. That's checked at run time, and so is the node that you pass to `collapse_price`, which panics if there's no such node.
