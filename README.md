@@ -43,7 +43,7 @@ demo/main.stet is a longer example, which prunes a decision tree.
 
 Nodes may come in any order and have any number of children, and a split may make the loss worse. A loss is any Int. It's a total and not an average, since a pruning's loss is the sum of its leaves'. A split into an only child adds no leaf, so it goes only if it gains nothing or an ancestor collapses.
 
-Building the sequence takes O(n log² n) time at worst, and the calls that take a price or validation losses take O(n). Nothing recurses, so a tree can be of any depth. A million nodes take about a second and 250 MB.
+Building the sequence takes O(n log² n) time at worst, and the calls that take a price or validation losses take O(n). Nothing recurses, so a tree can be of any depth. A million nodes take a second or so, and about 250 MB.
 
 ## What's proved
 For every tree that's accepted, every price and every call that returns:
@@ -53,7 +53,7 @@ For every tree that's accepted, every price and every call that returns:
 - The stages start at 0 and rise, and the pruning changes at their prices and nowhere else. Each stage's loss, leaf count and validation loss are those of its pruning.
 - `choose` returns a stage that's within the margin of the best validation loss, and every other stage within the margin has all of its nodes. It fails only for a negative margin or the wrong number of losses.
 
-The claims are in pruning.stet and laws.stet, and the terms that they use are defined in core/prunings.stet.
+Building a sequence is also proved to end, even if the parents form a cycle. The claims are in pruning.stet and laws.stet, and the terms that they use are defined in core/prunings.stet.
 
 ## What's only tested
 - Every tree is accepted, and each refusal gives the right reason.

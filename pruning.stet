@@ -52,6 +52,7 @@ pub type Sequence {
   }
 
 pub fn Sequence.new(nodes: [Node]) -> Sequence fails TreeError {
+  claim terminates
   claim if succeeds {
     result.parents() == nodes.map(node => node.parent)
       and result.training_losses() == nodes.map(node => node.loss)
