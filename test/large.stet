@@ -1,17 +1,24 @@
-// Runs trees of a million nodes through the package, in the shapes that are slowest for it and for
-// the textbook loop.
+// Runs trees of up to a million nodes through the package, in the shapes that are slowest for it
+// and for the textbook loop. It checks their answers, and that no shape takes quadratic time.
 
 import pruning { Node, Price, Sequence }
 import random
 
-const size = 1_000_001
+// Quadratic code fails at the first size in seconds, where it would take minutes at the second.
+const sizes = [160_001, 1_000_001]
 
-type Shape = balanced | comb | line | star | bushy
+// A fern is a long spine, where each node also has a small branch of two leaves.
+type Shape = balanced | comb | fern | line | star | bushy
+
+// A node's children are taken in the order of their numbers, so a fern's small branch comes before
+// the rest of its spine in one of these, and after it in the other.
+type Numbering = root_first | root_last
 
 fn parent_of(id: Int, shape: Shape, edit rng: random.Rng) -> Int {
   match shape {
     :balanced => (id - 1) / 2
     :comb => (id - 1) / 2 * 2
+    :fern => (id - 1) / 4 * 4 + if id % 4 >= 2 { 1 } else { 0 }
     :line => id - 1
     :star => 0
     :bushy => rng.below(id)
@@ -19,7 +26,7 @@ fn parent_of(id: Int, shape: Shape, edit rng: random.Rng) -> Int {
 }
 
 // Splits gain more the nearer they are to the root, so that most get a stage of their own.
-fn grow(shape: Shape, edit rng: random.Rng) -> List<Node> {
+fn grow(size: Size, shape: Shape, numbering: Numbering, edit rng: random.Rng) -> List<Node> {
   var nodes: List<Node> = [Node { parent: none, loss: 0 }]
   for id in 1..size {
     nodes.push(Node { parent: parent_of(id, shape, edit rng), loss: 0 })
@@ -31,7 +38,11 @@ fn grow(shape: Shape, edit rng: random.Rng) -> List<Node> {
   }
 
   nodes[0].loss += 100 * size
-  nodes
+  match numbering {
+    :root_first => nodes
+    :root_last =>
+      nodes.reversed().map(node => Node { ..node, parent: node.parent.map(id => size - 1 - id) })
+  }
 }
 
 // Each stage has to match the pruning at its price, and cost the same there as the one before.
@@ -49,27 +60,62 @@ fn check(sequence: Sequence, at: Size) {
   }
 }
 
+// Times are measured in sorts of as many random numbers as the tree has nodes, so that the limits
+// hold on a slow or busy machine too.
+fn time_to_sort(size: Size) -> Duration {
+  var rng = random.new(2), numbers = List<Int>()
+  for _ in 0..size { numbers.push(rng.below(1 << 60)) }
+
+  start = Clock.monotonic()
+  numbers.sort_with((a, b) => a < b)
+  elapsed = Clock.monotonic() - start
+  if not numbers.is_sorted() { panic("the numbers weren't sorted") }
+  elapsed
+}
+
+// These are several times what the slowest shape takes. A build that merges its heaps the wrong way
+// round takes over 3,000 sorts at the first size.
+const sorts_to_build = 300
+const sorts_to_choose = 30
+
+// Checks the answers for one tree, and returns whether they came in time.
+fn run(name: Str, nodes: [Node], held_out: [Int]) -> Bool {
+  sort_time = time_to_sort(nodes.size)
+  start = Clock.monotonic()
+  sequence = Sequence(nodes)
+  build_time = Clock.monotonic() - start
+  choice = sequence.choose(held_out, 1000)
+  choose_time = Clock.monotonic() - start - build_time
+
+  count = sequence.stages.size
+  for at in [0, count / 3, choice.stage, count - 1] { check(sequence, at) }
+  if sequence.stages[count - 1].leaf_count != 1 { panic("the last stage has several leaves") }
+  if choice.validation_loss != choice.pruning.leaves.sum(id => i128(held_out[id])) {
+    panic("the choice's validation loss isn't that of its leaves")
+  }
+
+  Console.print(
+    "{name}: {count} stages in {build_time}, a choice in {choose_time}, a sort in {sort_time}"
+  )
+  build_time <= sort_time * sorts_to_build and choose_time <= sort_time * sorts_to_choose
+}
+
 fn main() {
   var rng = random.new(1)
-  for shape in Shape.all {
-    nodes = grow(shape, edit rng)
-    held_out = nodes.map(node => node.loss + rng.below(10 * size))
+  for size in sizes {
+    for shape in Shape.all {
+      for numbering in Numbering.all {
+        name = "{shape.name} of {size} nodes, {numbering.name}"
+        nodes = grow(size, shape, numbering, edit rng)
+        held_out = nodes.map(node => node.loss + rng.below(10 * size))
 
-    start = Clock.monotonic()
-    sequence = Sequence(nodes)
-    built = Clock.monotonic()
-    choice = sequence.choose(held_out, 1000)
-    chosen = Clock.monotonic()
-
-    count = sequence.stages.size
-    for at in [0, count / 3, choice.stage, count - 1] { check(sequence, at) }
-    if sequence.stages[count - 1].leaf_count != 1 { panic("the last stage has several leaves") }
-    if choice.validation_loss != choice.pruning.leaves.sum(id => i128(held_out[id])) {
-      panic("the choice's validation loss isn't that of its leaves")
+        // A pause of the machine can spoil one try, but slow code spoils them all.
+        var tries = 1
+        while not run(name, nodes, held_out) {
+          if tries == 3 { panic("the {name} is too slow") }
+          tries += 1
+        }
+      }
     }
-
-    Console.print(
-      "{shape.name}: {count} stages in {built - start}, and a choice in {chosen - built}"
-    )
   }
 }
