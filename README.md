@@ -50,6 +50,7 @@ For every tree that's accepted, every price and every call that returns:
 - No pruning has less loss plus price of leaves than the one that `at` returns, and any that ties with it has all of its nodes. Its `leaves` and `loss` are those of its `roles`.
 - Raising the price never brings a node back.
 - A node is split at just the prices below its `collapse_price`, compared as exact fractions.
+- Every `Price` is in lowest terms, so two are `==` just if they're the same fraction.
 - The stages start at 0 and rise, and the pruning changes at their prices and nowhere else. Each stage's loss, leaf count and validation loss are those of its pruning.
 - `choose` returns a stage that's within the margin of the best validation loss, and every other stage within the margin has all of its nodes. It fails only for a negative margin or the wrong number of losses.
 
@@ -58,7 +59,6 @@ Building a sequence is also proved to end, even if the parents form a cycle. The
 ## What's only tested
 - Every tree is accepted, and each refusal gives the right reason.
 - Each stage's `collapsed` list is right. The tests compare the stages with those of collapsing the weakest link again and again, where the package finds them in one pass.
-- A `Price` is in lowest terms, which `==` relies on.
 - Calls finish in good time, and without a panic.
 
 Sums have 128 bits, which no list of losses that fits in memory can overflow. That's checked at run time, and so is the node that you pass to `collapse_price`, which panics if there's no such node.

@@ -1,9 +1,12 @@
 // Prices, as exact fractions.
 
+part proofs/prices
+
 // What one leaf costs, in units of loss. It's kept in lowest terms, so `==` compares values. The
 // numerator is wide because it can be a sum of many losses.
 pub type Price { pub readonly numerator: i128, pub readonly denominator: Int }
   where numerator >= 0 and denominator > 0
+  claim are_coprime(@numerator, @denominator)
 
 pub Price is Equal
 
@@ -50,6 +53,7 @@ pub fn in_lowest_terms(numerator: i128, denominator: Int) -> Price {
   claim result.numerator * denominator == numerator * result.denominator
 
   divisor = denominator.gcd(Int(numerator % denominator))
+  proof dividing_leaves_coprime(numerator, denominator, divisor)
   Price { numerator: numerator / divisor, denominator: denominator / divisor }
 }
 
@@ -65,6 +69,11 @@ pub fn is_less(a: i128, b: Int, c: i128, d: Int) -> Bool {
   (a % b) * d < (c % d) * b
 }
 
+// Whether no number above 1 divides both a and b, where b is positive.
+spec fn are_coprime(a: Int, b: Int) -> Bool {
+  every divisor in 2..=b { a % divisor != 0 or b % divisor != 0 }
+}
+
 // Whether a price is below a limit, where none is above every price.
 pub spec fn is_under(price: Price, limit: Price?) -> Bool {
   top = limit else return true
@@ -76,4 +85,14 @@ pub proof fn fractions_chain(a: Int, b: Int, c: Int, d: Int, e: Int, f: Int) {
   require a >= 0, b >= 0, c >= 0, d >= 0, e >= 0, f >= 0, c + d > 0
   claim if a * d < c * b and c * f <= e * d and e + f > 0 { a * f < e * b }
   claim if a * d <= c * b and c * f < e * d and a + b > 0 { a * f < e * b }
+}
+
+// Two prices are `==` just if they're the same fraction.
+pub proof fn equal_values_are_equal(a: Price, b: Price) {
+  claim (a == b) == (a.numerator * b.denominator == b.numerator * a.denominator)
+
+  if a.numerator * b.denominator == b.numerator * a.denominator {
+    lowest_terms_are_least(a.numerator, a.denominator, b.numerator, b.denominator)
+    lowest_terms_are_least(b.numerator, b.denominator, a.numerator, a.denominator)
+  }
 }
