@@ -46,7 +46,8 @@ Nodes may come in any order and have any number of children, and a split may mak
 Building the sequence takes O(n log² n) time at worst, and the calls that take a price or validation losses take O(n). Nothing recurses, so a tree can be of any depth. A million nodes take a second or so, and about 250 MB.
 
 ## What's proved
-For every tree that's accepted, every price and every call that returns:
+For every list of nodes, every price and every call that returns:
+- `Sequence(nodes)` succeeds just if the nodes form a tree: there's one root, and each node's parents lead to it. If it fails, what its error says is true of the node that it names.
 - No pruning has less loss plus price of leaves than the one that `at` returns, and any that ties with it has all of its nodes. Its `leaves` and `loss` are those of its `roles`.
 - Raising the price never brings a node back.
 - A node is split at just the prices below its `collapse_price`, compared as exact fractions.
@@ -57,7 +58,6 @@ For every tree that's accepted, every price and every call that returns:
 Building a sequence is also proved to end, even if the parents form a cycle. The claims are in pruning.stet and laws.stet, and the terms that they use are defined in core/prunings.stet.
 
 ## What's only tested
-- Every tree is accepted, and each refusal gives the right reason.
 - Each stage's `collapsed` list is right. The tests compare the stages with those of collapsing the weakest link again and again, where the package finds them in one pass.
 - Calls finish in good time, and without a panic.
 

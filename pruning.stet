@@ -10,7 +10,7 @@ import ./core/prices
 import ./core/prunings { cost, is_pruning, is_within, leaf_total, leaves_of, roles_at }
 import ./core/savings { are_collapse_prices }
 import ./core/schedules { Schedule }
-import ./core/trees { Tree }
+import ./core/trees { Tree, is_tree }
 
 pub type Price = prices.Price
 pub type PriceError = prices.PriceError
@@ -53,6 +53,8 @@ pub type Sequence {
 
 pub fn Sequence.new(nodes: [Node]) -> Sequence fails TreeError {
   claim terminates
+  claim succeeds == is_tree(nodes.map(node => node.parent))
+  claim if fails error { error.is_true_of(nodes.map(node => node.parent)) }
   claim if succeeds {
     result.parents() == nodes.map(node => node.parent)
       and result.training_losses() == nodes.map(node => node.loss)

@@ -1,5 +1,7 @@
 // The shape of a tree, checked once so that the rest of the package can walk it without recursion.
 
+part proofs/trees
+
 pub type TreeError = empty | unknown_parent(Size) | second_root(Size) | cycle_above(Size)
 
 pub TreeError is Shown {
@@ -10,6 +12,43 @@ pub TreeError is Shown {
       :second_root(node) => "node {node} is a second root"
       :cycle_above(node) => "the ancestors of node {node} form a cycle"
     }
+  }
+}
+
+// A tree has just one node with no parent, and following the parents from any node leads to it.
+pub spec fn is_tree(parents: [Int?]) -> Bool {
+  parents.size > 0
+    and (every id in 0..parents.size { not is_second_root(parents, id) })
+    and every id in 0..parents.size { reaches_root(parents, id, parents.size) }
+}
+
+spec fn is_second_root(parents: [Int?], id: Int) -> Bool {
+  0 <= id < parents.size and parents[id] is none and any first in 0..id { parents[first] is none }
+}
+
+// Whether following the parents from `id` ends at a root, having visited at most `limit` nodes. A
+// path with more nodes than the list has must have gone round a cycle.
+spec fn reaches_root(parents: [Int?], id: Int, limit: Int) -> Bool {
+  decreases max(limit, 0)
+
+  if limit <= 0 or not (0 <= id < parents.size) { return false }
+  parent = parents[id] else return true
+  reaches_root(parents, parent, limit - 1)
+}
+
+spec fn has_unknown_parent(parents: [Int?], id: Int) -> Bool {
+  0 <= id < parents.size and parents[id] is some(parent) and not (0 <= parent < parents.size)
+}
+
+// Whether what the error says is so.
+pub spec fn TreeError.is_true_of(self, parents: [Int?]) -> Bool {
+  match self {
+    :empty => parents.size == 0
+    :unknown_parent(id) => has_unknown_parent(parents, id)
+    :second_root(id) => is_second_root(parents, id)
+    :cycle_above(id) => id < parents.size
+      and not reaches_root(parents, id, parents.size)
+      and every node in 0..parents.size { not has_unknown_parent(parents, node) }
   }
 }
 
@@ -34,12 +73,18 @@ pub type Tree {
 const unreached = -1
 
 pub fn Tree.new(parents: [Int?]) -> Tree fails TreeError {
+  claim succeeds == is_tree(parents)
   claim if succeeds { result.parents == parents }
+  claim if fails error { error.is_true_of(parents) }
 
   if parents.is_empty() { fail :empty }
 
   children = list_children(parents)
-  root = parents.find_where(parent => parent is none) else fail :cycle_above(0)
+  root = parents.find_where(parent => parent is none) else {
+    proof stays_outside(parents, List.filled(parents.size, unreached), 0, parents.size)
+    fail :cycle_above(0)
+  }
+
   for id in root + 1..parents.size {
     if parents[id] is none { fail :second_root(id) }
   }
@@ -63,6 +108,10 @@ pub fn Tree.new(parents: [Int?]) -> Tree fails TreeError {
       every i in 0..j { top_down[i] != top_down[j] }
     }
 
+    invariant every id, found in parents {
+      if found is some(parent) and ranks[parent] != unreached { top_down.has(id) }
+    }
+
     decreases ranks.count(rank => rank == unreached)
 
     id = top_down[next]
@@ -71,12 +120,22 @@ pub fn Tree.new(parents: [Int?]) -> Tree fails TreeError {
     next += 1
   }
 
-  if ranks.find(unreached) is some(id) { fail :cycle_above(id) }
-  Tree { parents, children, top_down, ranks: proof_only(ranks) }
+  if ranks.find(unreached) is some(id) {
+    proof stays_outside(parents, ranks, id, parents.size)
+    fail :cycle_above(id)
+  }
+
+  tree = Tree { parents, children, top_down, ranks: proof_only(ranks) }
+  proof has_tree_parents(tree)
+  tree
 }
 
 fn list_children(parents: [Int?]) -> List<List<Size>> fails TreeError {
   claim if succeeds { are_children(result, parents) }
+  claim succeeds == every id in 0..parents.size { not has_unknown_parent(parents, id) }
+  claim if fails error {
+    error is :unknown_parent(id) and has_unknown_parent(parents, id)
+  }
 
   var children = List.filled(parents.size, List<Size>())
   for id in 0..parents.size {

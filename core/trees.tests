@@ -11,6 +11,7 @@ test "what isn't a tree is refused, with the node that's at fault" {
   expect Tree([none, 0, none]) fails :second_root(2)
   expect Tree([0]) fails :cycle_above(0)
   expect Tree([none, 0, 3, 2]) fails :cycle_above(2)
+  expect Tree([none, 2, 3, 2]) fails :cycle_above(1)
 }
 
 test "each refusal has a message" {
