@@ -53,12 +53,13 @@ For every list of nodes, every price and every call that returns:
 - A node is split at just the prices below its `collapse_price`, compared as exact fractions.
 - Every `Price` is in lowest terms, so two are `==` just if they're the same fraction.
 - The stages start at 0 and rise, and the pruning changes at their prices and nowhere else. Each stage's loss, leaf count and validation loss are those of its pruning.
+- A stage's `collapsed` has, in increasing order, just those of its leaves that were split in the stage before, or for the first stage, in the whole tree. No node is in two of those lists, and only the first can be empty.
 - `choose` returns a stage that's within the margin of the best validation loss, and every other stage within the margin has all of its nodes. It fails only for a negative margin or the wrong number of losses.
 
 Building a sequence is also proved to end, even if the parents form a cycle. The claims are in pruning.stet and laws.stet, and the terms that they use are defined in core/prunings.stet.
 
 ## What's only tested
-- Each stage's `collapsed` list is right. The tests compare the stages with those of collapsing the weakest link again and again, where the package finds them in one pass.
+- The stages are those of collapsing the weakest link again and again, where the package finds them in one pass.
 - Calls finish in good time, and without a panic.
 
 Sums have 128 bits, which no list of losses that fits in memory can overflow. That's checked at run time, and so is the node that you pass to `collapse_price`, which panics if there's no such node.

@@ -42,3 +42,35 @@ pub proof fn stages_are_complete(sequence: Sequence, at: Int, price: Price) {
     at,
   )
 }
+
+// A stage lists, in increasing order, just those of its leaves that were split before it.
+pub proof fn collapsed_are_new_leaves(sequence: Sequence, at: Int) {
+  require 0 <= at < sequence.stages.size
+
+  spec roles = sequence.roles_at(sequence.stages[at].price)
+  claim sequence.stages[at].collapsed == range_list(0, roles.size)
+    .filter(id => roles[id] is :leaf and sequence.is_split_before(at, id))
+
+  prove every id in 0..roles.size {
+    sequence.schedule.collapses_in(sequence.tree, at, id)
+      == (roles[id] is :leaf and sequence.is_split_before(at, id))
+  } by {
+    schedules.new_leaf_collapses(
+      sequence.schedule, sequence.tree, sequence.losses, sequence.collapse_prices, at, id,
+    )
+  }
+}
+
+// Someone who cuts their own tree by these lists never cuts a node twice, and has something to cut
+// at every price above 0.
+pub proof fn each_stage_collapses_something_new(sequence: Sequence, earlier: Int, at: Int) {
+  require 0 <= earlier < at < sequence.stages.size
+
+  spec collapsed = sequence.stages[at].collapsed
+  claim collapsed.size > 0
+  claim every id in collapsed { not sequence.stages[earlier].collapsed.has(id) }
+
+  schedules.some_node_collapses(
+    sequence.schedule, sequence.tree, sequence.losses, sequence.collapse_prices, at,
+  )
+}

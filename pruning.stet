@@ -50,6 +50,7 @@ pub type Sequence {
       and stage.loss == leaf_total(roles, @losses)
       and stage.leaf_count == leaves_of(roles).size
   }
+  claim every at, stage in @stages { stage.collapsed == @schedule.collapsed_in(@tree, at) }
 
 pub fn Sequence.new(nodes: [Node]) -> Sequence fails TreeError {
   claim terminates
@@ -211,6 +212,17 @@ pub spec fn Sequence.training_losses(self) -> [Int] { @losses }
 // The roles that `at` returns.
 pub spec fn Sequence.roles_at(self, price: Price) -> [Role] {
   roles_at(@tree.parents, @collapse_prices, price)
+}
+
+// Whether a node is split in the stage before this one, or for the first, in the whole tree.
+pub spec fn Sequence.is_split_before(self, at: Int, node: Int) -> Bool {
+  require 0 <= at < @stages.size, 0 <= node < @parents().size
+
+  if at == 0 {
+    any parent in @parents() { parent == node }
+  } else {
+    @roles_at(@stages[at - 1].price)[node] is :split
+  }
 }
 
 // The sum of some losses over a stage's leaves.

@@ -146,12 +146,34 @@ pub spec fn Schedule.gain_in_stage(self, tree: Tree, values: [Int], stage: Int) 
 // Returns, for each stage, the nodes that have children and become leaves in it.
 pub fn Schedule.collapsed_nodes(self, tree: Tree) -> List<List<Size>> {
   require @ends.size == tree.size()
+  claim result.size == @starts.size
+  claim every stage, nodes in result { nodes == @collapsed_in(tree, stage) }
 
   var collapsed = List.filled(@starts.size, List<Size>())
   for id, end in @ends {
+    invariant collapsed.size == @starts.size
+    invariant every stage, nodes in collapsed {
+      nodes == range_list(0, id).filter(node => @collapses_in(tree, stage, node))
+    }
+
     removed_in = if tree.parents[id] is some(parent) { @ends[parent] } else { @starts.size }
     if end < removed_in and not tree.children[id].is_empty() { collapsed[end].push(id) }
   }
 
   collapsed
+}
+
+pub spec fn Schedule.collapsed_in(self, tree: Tree, stage: Int) -> [Int] {
+  require @ends.size == tree.parents.size
+
+  range_list(0, @ends.size).filter(id => @collapses_in(tree, stage, id))
+}
+
+// A node collapses in the stage where it ends, unless its parent's split goes too.
+pub spec fn Schedule.collapses_in(self, tree: Tree, stage: Int, id: Int) -> Bool {
+  require @ends.size == tree.parents.size, 0 <= id < @ends.size
+
+  @ends[id] == stage
+    and tree.children[id].size > 0
+    and if tree.parents[id] is some(parent) { stage < @ends[parent] } else { true }
 }

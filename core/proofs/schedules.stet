@@ -53,3 +53,79 @@ pub proof fn total_in_stage(
   splits_in_stage(schedule, collapse_prices, schedule.starts[stage], stage)
   leaf_total_telescopes(tree, roles, values)
 }
+
+pub proof fn new_leaf_collapses(
+  schedule: Schedule,
+  tree: Tree,
+  losses: [Int],
+  collapse_prices: [Price?],
+  stage: Int,
+  id: Int,
+) {
+  require are_collapse_prices(collapse_prices, tree, losses), schedule.matches(collapse_prices)
+  require 0 <= stage < schedule.starts.size, 0 <= id < losses.size
+
+  spec role = roles_at(tree.parents, collapse_prices, schedule.starts[stage])[id]
+  claim schedule.collapses_in(tree, stage, id)
+    == (role is :leaf
+      and if stage == 0 {
+        any parent in tree.parents { parent == id }
+      } else {
+        roles_at(tree.parents, collapse_prices, schedule.starts[stage - 1])[id] is :split
+      })
+
+  splits_in_stage(schedule, collapse_prices, schedule.starts[stage], stage)
+  prove (role is :leaf)
+    == (schedule.ends[id] <= stage
+      and if tree.parents[id] is some(parent) { stage < schedule.ends[parent] } else { true })
+  prove (tree.children[id].size > 0) == any parent in tree.parents { parent == id }
+  if stage > 0 {
+    splits_in_stage(schedule, collapse_prices, schedule.starts[stage - 1], stage - 1)
+    roles_follow(tree, losses, collapse_prices, schedule.starts[stage - 1])
+  }
+}
+
+pub proof fn some_node_collapses(
+  schedule: Schedule,
+  tree: Tree,
+  losses: [Int],
+  collapse_prices: [Price?],
+  stage: Int,
+) {
+  require are_collapse_prices(collapse_prices, tree, losses), schedule.matches(collapse_prices)
+  require 0 < stage < schedule.starts.size
+  claim schedule.collapsed_in(tree, stage).size > 0
+
+  prove schedule.ends.has(stage)
+
+  if schedule.ends.find_where(end => end == stage) is some(id) {
+    top_collapses(schedule, tree, losses, collapse_prices, id)
+  }
+}
+
+// If a node's split ends in some stage, then it collapses there, or one of its ancestors does.
+proof fn top_collapses(
+  schedule: Schedule,
+  tree: Tree,
+  losses: [Int],
+  collapse_prices: [Price?],
+  id: Int,
+) {
+  require are_collapse_prices(collapse_prices, tree, losses), schedule.matches(collapse_prices)
+  require 0 <= id < losses.size, 0 < schedule.ends[id] < schedule.starts.size
+  decreases tree.ranks[id]
+
+  spec stage = schedule.ends[id]
+  claim schedule.collapsed_in(tree, stage).size > 0
+
+  splits_in_stage(schedule, collapse_prices, schedule.starts[stage - 1], stage - 1)
+  prove is_under(schedule.starts[stage - 1], collapse_prices[id])
+  prove tree.children[id].size > 0
+  if tree.parents[id] is some(parent) and schedule.ends[parent] <= stage {
+    prove schedule.ends[parent] == stage
+    top_collapses(schedule, tree, losses, collapse_prices, parent)
+  } else {
+    prove schedule.collapses_in(tree, stage, id)
+    prove schedule.collapsed_in(tree, stage).has(id)
+  }
+}
