@@ -46,7 +46,7 @@ Nodes may come in any order and have any number of children, and a split may mak
 Building the sequence takes O(n log² n) time at worst, and the calls that take a price or validation losses take O(n). Nothing recurses, so a tree can be of any depth. A million nodes take a second or so, and about 250 MB.
 
 ## What's proved
-For every list of nodes, every price and every call that returns:
+For every list of nodes, every price and every call:
 - `Sequence(nodes)` succeeds just if the nodes form a tree: there's one root, and each node's parents lead to it. If it fails, what its error says is true of the node that it names.
 - No pruning has less loss plus price of leaves than the one that `at` returns, and any that ties with it has all of its nodes. Its `leaves` and `loss` are those of its `roles`.
 - Raising the price never brings a node back.
@@ -56,10 +56,10 @@ For every list of nodes, every price and every call that returns:
 - A stage's `collapsed` has, in increasing order, just those of its leaves that were split in the stage before, or for the first stage, in the whole tree. No node is in two of those lists, and only the first can be empty.
 - `choose` returns a stage that's within the margin of the best validation loss, and every other stage within the margin has all of its nodes. It fails only for a negative margin or the wrong number of losses.
 
-Building a sequence is also proved to end, even if the parents form a cycle. The claims are in pruning.stet and laws.stet, and the terms that they use are defined in core/prunings.stet.
+Every call is also proved to end, even if the parents form a cycle, and never to panic, so no losses are large enough to overflow a sum. Running out of memory isn't covered. The node that you pass to `collapse_price` is checked at run time, and that call panics if there's no such node.
+
+The claims are in pruning.stet and laws.stet, and the terms that they use are defined in core/prunings.stet.
 
 ## What's only tested
 - The stages are those of collapsing the weakest link again and again, where the package finds them in one pass.
-- Calls finish in good time, and without a panic.
-
-Sums have 128 bits, which no list of losses that fits in memory can overflow. That's checked at run time, and so is the node that you pass to `collapse_price`, which panics if there's no such node.
+- Calls finish in good time.

@@ -3,6 +3,9 @@
 
 pub module
 
+must not panic
+must terminate
+
 part laws
 
 import ./core/links
@@ -10,7 +13,7 @@ import ./core/prices
 import ./core/prunings { cost, is_pruning, is_within, leaf_total, leaves_of, roles_at }
 import ./core/savings { are_collapse_prices }
 import ./core/schedules { Schedule }
-import ./core/trees { Tree, is_tree }
+import ./core/trees { Tree, is_tree, max_total }
 
 pub type Price = prices.Price
 pub type PriceError = prices.PriceError
@@ -65,6 +68,7 @@ pub fn Sequence.new(nodes: [Node]) -> Sequence fails TreeError {
   losses = nodes.map(node => node.loss)
   collapse_prices = links.collapse_prices(tree, losses)
   schedule = Schedule(collapse_prices)
+  proof schedules.leaf_counts_fit(schedule, tree, losses, collapse_prices)
   stages = list_stages(tree, losses, schedule)
   prove every at, stage in stages {
     spec roles = roles_at(tree.parents, collapse_prices, stage.price)
@@ -80,6 +84,13 @@ pub fn Sequence.new(nodes: [Node]) -> Sequence fails TreeError {
 }
 
 fn list_stages(tree: Tree, losses: [Int], schedule: Schedule) -> List<Stage> {
+  require losses.size == tree.size(), schedule.ends.size == tree.size()
+
+  // Each stage's number of leaves fits in a Size.
+  proved require every at in 0..schedule.starts.size {
+    0 <= 1 - schedule.gain_in_stage(tree, List.filled(tree.size(), 1), at) <= tree.size()
+  }
+
   stage_losses = schedule.leaf_totals(tree, losses)
   leaf_counts = schedule.leaf_totals(tree, List.filled(tree.size(), 1))
   collapsed = schedule.collapsed_nodes(tree)
@@ -148,6 +159,10 @@ pub fn Sequence.validation_losses(self, node_losses: [Int]) -> List<i128> fails 
   claim fails == (node_losses.size != @parents().size)
   claim if succeeds { result.size == @stages.size }
   claim if succeeds {
+    every total in result { -max_total <= total <= max_total }
+  }
+
+  claim if succeeds {
     every at, total in result { total == @stage_total(at, node_losses) }
   } by {
     schedules.total_in_stage(@schedule, @tree, @losses, @collapse_prices, node_losses, at)
@@ -193,6 +208,7 @@ pub fn Sequence.choose(self, node_losses: [Int], margin: Int = 0) -> Choice fail
 
 fn last_within(totals: [i128], margin: Int) -> Size {
   require not totals.is_empty(), margin >= 0
+  proved require every total in totals { -max_total <= total <= max_total }
   claim result < totals.size and every total in totals { totals[result] <= total + margin }
   claim every at in result + 1..totals.size {
     any total in totals { totals[at] > total + margin }

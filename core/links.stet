@@ -5,7 +5,7 @@
 // the leaves up. Each branch keeps a heap of the collapses that happen inside it as the price
 // rises. A node takes over those that wouldn't come before its own, since they'll go along with it.
 
-part proofs/links
+part proofs/links, proofs/bulk
 
 import ./prices { Price, fractions_chain, is_under }
 import ./savings { are_collapse_prices, best_saving, net_gain, saving_of_split }
@@ -78,6 +78,10 @@ fn branch_prices(tree: Tree, losses: [Int]) -> List<Price?> {
       }
     }
 
+    invariant stored_bulk(links_in) <= bulk_per_child * children_from(tree, at)
+
+    proof children_from_steps(tree, at)
+    proof trees.gain_is_bounded(tree, losses, id)
     children = tree.children[id]
     if children.is_empty() { continue }
 
@@ -105,6 +109,7 @@ fn take_links(edit links_in: [Heap<Link>], branches: [Size]) -> Heap<Link> {
   proved require every links in links_in { is_heap(links.items(), outlasts) }
   claim is_heap(result.items(), outlasts)
   claim every links in links_in { is_heap(links.items(), outlasts) }
+  claim total_bulk(result.items()) + stored_bulk(links_in) == stored_bulk(old links_in)
   claim every id in 0..links_in.size {
     branches.has(id) or identical(links_in[id], (old links_in)[id])
   }
@@ -125,6 +130,8 @@ fn take_links(edit links_in: [Heap<Link>], branches: [Size]) -> Heap<Link> {
         == branches[..at].sum(id => total_saving((old links_in)[id].items(), price))
     }
 
+    invariant total_bulk(links.items()) + stored_bulk(links_in) == stored_bulk(old links_in)
+
     merge(edit links, replace(edit links_in[branch], Heap()))
   }
 
@@ -134,8 +141,9 @@ fn take_links(edit links_in: [Heap<Link>], branches: [Size]) -> Heap<Link> {
 // Puts a split above the branches whose links are given, and returns the price at which it
 // collapses.
 fn add_split(edit links: Heap<Link>, split_gain: i128, split_leaves: Size) -> Price? {
-  proved require is_heap(links.items(), outlasts)
-  claim is_heap(links.items(), outlasts)
+  spec most_bulk = total_bulk((old links).items()) + bulk(max(split_gain, 0), split_leaves)
+  proved require is_heap(links.items(), outlasts), most_bulk <= bulk_per_child << 48
+  claim is_heap(links.items(), outlasts) and total_bulk(links.items()) <= most_bulk
   claim every price: Price {
     total_saving(links.items(), price)
       == saving_with(split_gain, split_leaves, (old links).items(), price)
@@ -152,6 +160,7 @@ fn add_split(edit links: Heap<Link>, split_gain: i128, split_leaves: Size) -> Pr
         == saving_with(split_gain, split_leaves, (old links).items(), price)
     }
 
+    invariant total_bulk(links.items()) + bulk(max(gain, 0), extra_leaves) <= most_bulk
     decreases links.size
 
     proof first_is_strongest(links.items())
@@ -160,6 +169,8 @@ fn add_split(edit links: Heap<Link>, split_gain: i128, split_leaves: Size) -> Pr
     proof go_together(gain, extra_leaves, strongest, links.items())
     spec before = links.items()
     spec popped = strongest
+    prove bulk(popped.gain, popped.extra_leaves) <= total_bulk(before)
+    prove gain + popped.gain <= most_bulk
     gain += strongest.gain
     extra_leaves += strongest.extra_leaves
     links.pop(outlasts)
@@ -185,6 +196,8 @@ fn add_split(edit links: Heap<Link>, split_gain: i128, split_leaves: Size) -> Pr
 fn merge(edit links: Heap<Link>, take others: Heap<Link>) {
   proved require is_heap(links.items(), outlasts), is_heap(others.items(), outlasts)
   claim is_heap(links.items(), outlasts)
+  claim total_bulk(links.items())
+    == total_bulk((old links).items()) + total_bulk((old others).items())
   claim every price: Price {
     total_saving(links.items(), price)
       == total_saving((old links).items(), price) + total_saving((old others).items(), price)
@@ -199,6 +212,8 @@ fn merge(edit links: Heap<Link>, take others: Heap<Link>) {
         == total_saving(larger, price) + total_saving(smaller.items()[..at], price)
     }
 
+    invariant total_bulk(links.items()) == total_bulk(larger) + total_bulk(smaller.items()[..at])
+
     push(edit links, link)
   }
 }
@@ -206,6 +221,8 @@ fn merge(edit links: Heap<Link>, take others: Heap<Link>) {
 fn push(edit links: Heap<Link>, link: Link) {
   proved require is_heap(links.items(), outlasts)
   claim is_heap(links.items(), outlasts)
+  claim total_bulk(links.items())
+    == total_bulk((old links).items()) + bulk(link.gain, link.extra_leaves)
   claim every price: Price {
     total_saving(links.items(), price)
       == total_saving((old links).items(), price) + link.saving(price)

@@ -98,6 +98,8 @@ pub fn at_price(tree: Tree, losses: [Int], collapse_prices: [Price?], price: Pri
 }
 
 fn role_at(tree: Tree, collapse_prices: [Price?], price: Price, id: Size) -> Role {
+  require collapse_prices.size == tree.size(), id < tree.size()
+
   if tree.parents[id] is some(parent) and not survives(collapse_prices[parent], price) {
     return :removed
   }

@@ -3,9 +3,9 @@
 part proofs/schedules
 
 import ./prices { Price, is_under }
-import ./prunings { leaf_total, leaf_total_telescopes, roles_at, roles_follow }
+import ./prunings { leaf_total, leaf_total_telescopes, ones_count_leaves, roles_at, roles_follow }
 import ./savings { are_collapse_prices }
-import ./trees { Tree }
+import ./trees { Tree, gain_is_bounded, gains_fit, max_total }
 
 pub type Schedule {
   // The price at which each stage starts. The first is 0, and each is above the one before.
@@ -109,6 +109,10 @@ pub fn Schedule.leaf_totals(self, tree: Tree, values: [Int]) -> List<i128> {
     total == values[tree.top_down[0]] - @gain_in_stage(tree, values, stage)
   }
 
+  claim every stage, total in result { -max_total <= total <= max_total } by {
+    stage_gain_fits(self, tree, values, stage)
+  }
+
   var gain_ending = List.filled(@starts.size + 1, i128(0))
   for id, end in @ends {
     invariant gain_ending.size == @starts.size + 1
@@ -117,6 +121,8 @@ pub fn Schedule.leaf_totals(self, tree: Tree, values: [Int]) -> List<i128> {
         .sum(node => if @ends[node] == stage { tree.exact_gain(values, node) } else { 0 })
     }
 
+    proof ending_gain_fits(self, tree, values, id, end)
+    proof gain_is_bounded(tree, values, id)
     if end > 0 { gain_ending[end] += tree.split_gain(values, id) }
   }
 
@@ -128,6 +134,10 @@ pub fn Schedule.leaf_totals(self, tree: Tree, values: [Int]) -> List<i128> {
       totals[done] == values[tree.top_down[0]] - @gain_in_stage(tree, values, done)
     }
 
+    proof stage_gain_fits(self, tree, values, stage)
+    prove total - gain_ending[stage + 1]
+      == values[tree.top_down[0]] - @gain_in_stage(tree, values, stage)
+    prove -max_total <= total - gain_ending[stage + 1] <= max_total
     total -= gain_ending[stage + 1]
     totals[stage] = total
   }

@@ -72,6 +72,9 @@ pub type Tree {
 
 const unreached = -1
 
+// No total over a tree's leaves is further from 0 than this, since a list has at most 2^48 items.
+pub const max_total: i128 = 1 << 114
+
 pub fn Tree.new(parents: [Int?]) -> Tree fails TreeError {
   claim succeeds == is_tree(parents)
   claim if succeeds { result.parents == parents }
@@ -89,8 +92,8 @@ pub fn Tree.new(parents: [Int?]) -> Tree fails TreeError {
     if parents[id] is none { fail :second_root(id) }
   }
 
-  var top_down: List<Size> = [root], ranks = List.filled(parents.size, unreached), next = 0
-  while next < top_down.size {
+  var top_down: List<Size> = [root], ranks = List.filled(parents.size, unreached)
+  for next in 0..parents.size {
     invariant top_down.size > 0 and top_down[0] == root
     invariant every at, id in top_down {
       id < ranks.size and ranks[id] == if at < next { at } else { unreached }
@@ -112,12 +115,12 @@ pub fn Tree.new(parents: [Int?]) -> Tree fails TreeError {
       if found is some(parent) and ranks[parent] != unreached { top_down.has(id) }
     }
 
-    decreases ranks.count(rank => rank == unreached)
+    invariant next <= top_down.size <= parents.size
 
-    id = top_down[next]
+    id = top_down.get(next) else break
     ranks[id] = next
     top_down.extend(children[id])
-    next += 1
+    proof pigeonhole_in_range(top_down, node => node, 0, parents.size)
   }
 
   if ranks.find(unreached) is some(id) {

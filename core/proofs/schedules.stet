@@ -129,3 +129,43 @@ proof fn top_collapses(
     prove schedule.collapsed_in(tree, stage).has(id)
   }
 }
+
+pub proof fn leaf_counts_fit(
+  schedule: Schedule,
+  tree: Tree,
+  losses: [Int],
+  collapse_prices: [Price?],
+) {
+  require are_collapse_prices(collapse_prices, tree, losses), schedule.matches(collapse_prices)
+
+  spec ones = List.filled(tree.size(), 1)
+  claim every stage in 0..schedule.starts.size {
+    0 <= 1 - schedule.gain_in_stage(tree, ones, stage) <= tree.size()
+  } by {
+    total_in_stage(schedule, tree, losses, collapse_prices, ones, stage)
+    ones_count_leaves(roles_at(tree.parents, collapse_prices, schedule.starts[stage]), ones)
+  }
+}
+
+proof fn ending_gain_fits(schedule: Schedule, tree: Tree, values: [Int], count: Int, stage: Int) {
+  require values.size == tree.parents.size,
+    schedule.ends.size == values.size,
+    0 <= count <= values.size <= 1 << 48
+  require every value in values { -(1 << 63) <= value <= 1 << 63 }
+  claim -(1 << 112)
+    <= range_list(0, count)
+      .sum(id => if schedule.ends[id] == stage { tree.exact_gain(values, id) } else { 0 })
+    <= 1 << 112
+
+  gains_fit(tree, values, count, schedule.ends, stage, stage)
+}
+
+proof fn stage_gain_fits(schedule: Schedule, tree: Tree, values: [Int], stage: Int) {
+  require values.size == tree.parents.size,
+    schedule.ends.size == values.size,
+    values.size <= 1 << 48
+  require every value in values { -(1 << 63) <= value <= 1 << 63 }
+  claim -(1 << 112) <= schedule.gain_in_stage(tree, values, stage) <= 1 << 112
+
+  gains_fit(tree, values, values.size, schedule.ends, stage + 1, schedule.starts.size)
+}
