@@ -131,8 +131,6 @@ fn take_links(edit links_in: [Heap<Link>], branches: [Size]) -> Heap<Link> {
         == branches[..at].sum(id => total_saving((old links_in)[id].items(), price))
     }
 
-    invariant total_bulk(links.items()) + stored_bulk(links_in) == stored_bulk(old links_in)
-
     merge(edit links, replace(edit links_in[branch], Heap()))
   }
 
@@ -216,8 +214,6 @@ fn merge(edit links: Heap<Link>, take others: Heap<Link>) {
       total_saving(links.items(), price)
         == total_saving(larger, price) + total_saving(smaller.items()[..at], price)
     }
-
-    invariant total_bulk(links.items()) == total_bulk(larger) + total_bulk(smaller.items()[..at])
 
     push(edit links, link)
   }

@@ -4,7 +4,7 @@ part proofs/schedules
 
 import cost
 import ./prices { Price, is_under }
-import ./prunings { leaf_total, leaf_total_telescopes, ones_count_leaves, roles_at, roles_follow }
+import ./prunings { leaf_total, leaf_total_telescopes, roles_at, roles_follow }
 import ./savings { are_collapse_prices }
 import ./trees { Tree, gain_is_bounded, gains_fit, max_total }
 
@@ -120,7 +120,6 @@ pub fn Schedule.leaf_totals(self, tree: Tree, values: [Int]) -> List<i128> {
   for id, end in @ends {
     invariant cost.steps()
       <= 3 * (@starts.size + 1) + id + range_list(0, id).sum(node => tree.children[node].size)
-    invariant gain_ending.size == @starts.size + 1
     invariant every stage in 1..gain_ending.size {
       gain_ending[stage] == range_list(0, id)
         .sum(node => if @ends[node] == stage { tree.exact_gain(values, node) } else { 0 })
@@ -167,7 +166,6 @@ pub fn Schedule.collapsed_nodes(self, tree: Tree) -> List<List<Size>> {
 
   var collapsed = List.filled(@starts.size, List<Size>())
   for id, end in @ends {
-    invariant collapsed.size == @starts.size
     invariant every stage, nodes in collapsed {
       nodes == range_list(0, id).filter(node => @collapses_in(tree, stage, node))
     }

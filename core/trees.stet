@@ -97,6 +97,8 @@ pub fn Tree.new(parents: [Int?]) -> Tree fails TreeError {
   var top_down: List<Size> = [root], ranks = List.filled(parents.size, unreached)
   for next in 0..parents.size {
     invariant top_down.size > 0 and top_down[0] == root
+
+    // The nodes before `next` have their ranks, and the rest of `top_down` is the queue.
     invariant every at, id in top_down {
       id < ranks.size and ranks[id] == if at < next { at } else { unreached }
     }
@@ -109,6 +111,7 @@ pub fn Tree.new(parents: [Int?]) -> Tree fails TreeError {
       parents[top_down[at]] is some(parent) and 0 <= parent < ranks.size and 0 <= ranks[parent] < at
     }
 
+    // No node is queued twice, so the loop has enough passes for them all.
     invariant every j in 0..top_down.size {
       every i in 0..j { top_down[i] != top_down[j] }
     }

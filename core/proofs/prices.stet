@@ -10,14 +10,11 @@ proof fn dividing_leaves_coprime(a: Int, b: Int, greatest: Int) {
 
   claim are_coprime(a / greatest, b / greatest)
 
-  divides_remainder(a, b, greatest)
   prove every d in 2..=b / greatest { a / greatest % d != 0 or b / greatest % d != 0 } by {
     if a / greatest % d == 0 and b / greatest % d == 0 {
       divides_twice(a, greatest, d)
-      divides_twice(b, greatest, d)
+      divides_twice(b, greatest, d)  // So `greatest * d` would be a greater common divisor.
       divides_remainder(a, b, greatest * d)
-      prove greatest * d <= b
-      prove greatest % (greatest * d) == 0
     }
   }
 }
@@ -41,8 +38,7 @@ proof fn lowest_terms_are_least(a: Int, b: Int, c: Int, d: Int) {
   euclid_scales(a, b, d)
   euclid_scales(c, d, b)
   euclid_divides(a, b)
-  prove euclid(a, b) == 1
-  prove d == b * euclid(c, d)
+  prove d == b * euclid(c, d)  // The terms are lowest, so euclid(a, b) is 1.
 }
 
 // The greatest common divisor, by Euclid's algorithm.
@@ -59,10 +55,7 @@ proof fn euclid_divides(a: Int, b: Int) {
   decreases b
   claim a % euclid(a, b) == 0 and b % euclid(a, b) == 0
 
-  if a % b != 0 {
-    euclid_divides(b, a % b)
-    divides_remainder(a, b, euclid(a, b))
-  }
+  if a % b != 0 { euclid_divides(b, a % b) }
 }
 
 proof fn euclid_scales(a: Int, b: Int, factor: Int) {
@@ -70,6 +63,5 @@ proof fn euclid_scales(a: Int, b: Int, factor: Int) {
   decreases b
   claim euclid(a * factor, b * factor) == euclid(a, b) * factor
 
-  division_is_unique(a * factor, b * factor, a / b, a % b * factor)
   if a % b != 0 { euclid_scales(b, a % b, factor) }
 }

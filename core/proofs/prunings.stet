@@ -29,7 +29,6 @@ pub proof fn is_smallest_of_cheapest(
   }
 
   sum_bounds(ids, id => waste(tree, losses, price, id, roles[id]), 0, 0)
-  prove ids.sum(id => waste(tree, losses, price, id, rival[id])) >= 0
 
   if cost(roles, losses, price) == cost(rival, losses, price) {
     prove every id in 0..roles.size { waste(tree, losses, price, id, rival[id]) == 0 }

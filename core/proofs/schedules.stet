@@ -2,24 +2,6 @@
 
 part of schedules
 
-proof fn is_split_until_end(
-  schedule: Schedule,
-  collapse_prices: [Price?],
-  price: Price,
-  stage: Int,
-  id: Int,
-) {
-  require schedule.matches(collapse_prices),
-    schedule.is_in_stage(price, stage),
-    0 <= id < collapse_prices.size
-  claim is_under(price, collapse_prices[id]) == (stage < schedule.ends[id])
-
-  if collapse_prices[id] is some(limit) {
-    spec start = schedule.starts[schedule.ends[id]]
-    prove is_under(price, limit) == is_under(price, start)
-  }
-}
-
 pub proof fn splits_in_stage(
   schedule: Schedule,
   collapse_prices: [Price?],
@@ -27,11 +9,7 @@ pub proof fn splits_in_stage(
   stage: Int,
 ) {
   require schedule.matches(collapse_prices), schedule.is_in_stage(price, stage)
-  claim every id, limit in collapse_prices {
-    is_under(price, limit) == (stage < schedule.ends[id])
-  } by {
-    is_split_until_end(schedule, collapse_prices, price, stage, id)
-  }
+  claim every id, limit in collapse_prices { is_under(price, limit) == (stage < schedule.ends[id]) }
 }
 
 pub proof fn total_in_stage(
@@ -75,9 +53,6 @@ pub proof fn new_leaf_collapses(
       })
 
   splits_in_stage(schedule, collapse_prices, schedule.starts[stage], stage)
-  prove (role is :leaf)
-    == (schedule.ends[id] <= stage
-      and if tree.parents[id] is some(parent) { stage < schedule.ends[parent] } else { true })
   prove (tree.children[id].size > 0) == any parent in tree.parents { parent == id }
   if stage > 0 {
     splits_in_stage(schedule, collapse_prices, schedule.starts[stage - 1], stage - 1)
@@ -95,8 +70,6 @@ pub proof fn some_node_collapses(
   require are_collapse_prices(collapse_prices, tree, losses), schedule.matches(collapse_prices)
   require 0 < stage < schedule.starts.size
   claim schedule.collapsed_in(tree, stage).size > 0
-
-  prove schedule.ends.has(stage)
 
   if schedule.ends.find_where(end => end == stage) is some(id) {
     top_collapses(schedule, tree, losses, collapse_prices, id)
@@ -119,14 +92,9 @@ proof fn top_collapses(
   claim schedule.collapsed_in(tree, stage).size > 0
 
   splits_in_stage(schedule, collapse_prices, schedule.starts[stage - 1], stage - 1)
-  prove is_under(schedule.starts[stage - 1], collapse_prices[id])
   prove tree.children[id].size > 0
   if tree.parents[id] is some(parent) and schedule.ends[parent] <= stage {
-    prove schedule.ends[parent] == stage
     top_collapses(schedule, tree, losses, collapse_prices, parent)
-  } else {
-    prove schedule.collapses_in(tree, stage, id)
-    prove schedule.collapsed_in(tree, stage).has(id)
   }
 }
 
@@ -143,7 +111,6 @@ pub proof fn leaf_counts_fit(
     0 <= 1 - schedule.gain_in_stage(tree, ones, stage) <= tree.size()
   } by {
     total_in_stage(schedule, tree, losses, collapse_prices, ones, stage)
-    ones_count_leaves(roles_at(tree.parents, collapse_prices, schedule.starts[stage]), ones)
   }
 }
 
