@@ -10,9 +10,10 @@
 2. If several prunings cost the same, I get the smallest.
 3. Raising the price never brings a node back.
 4. Prices are exact. Branches that tie go together, and branches that differ by a hair don't, however large the losses are.
-5. The sequence has every best pruning once, with the price at which it starts and its true loss and number of leaves.
+5. The sequence has every best pruning once, with the price at which it starts and its true loss, its number of leaves and the nodes that collapse there.
 6. Validation gives me the smallest pruning of the sequence that's within my margin of the best validation loss.
-7. Every tree is accepted, whatever its shape, depth or numbering, and anything that isn't a tree is refused.
+7. Every tree is accepted, whatever its shape, depth or numbering, and anything that isn't a tree is refused, for a true reason.
+8. No tree, loss, price or margin makes a call panic or run forever, and no shape of tree makes it take quadratic time.
 
 ## Other rules
 - A loss may be negative, as a log-likelihood can be.

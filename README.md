@@ -2,7 +2,7 @@
 
 Computes the whole sequence of best prunings of any tree as the price of a leaf rises, and picks among them using separate validation losses. This is weakest-link (cost-complexity) pruning with exact fractions, for decision trees, nested clusters and adaptive partitions.
 
-Add it to your program with `stet add PATH/TO/pruning trees/pruning`.
+Add it to your program with `stet add PATH/TO/pruning trees/pruning`. That checks the proof that it can't panic, which may take half a minute the first time.
 
 ```
 import trees/pruning { Node, Price, Sequence }
@@ -60,8 +60,9 @@ Every call is also proved to end, even if the parents form a cycle, and never to
 
 `at`, `validation_losses` and `choose` are proved to take O(n) steps, as Stet counts them. Of the time to build a sequence, just one part is proved: joining two branches' heaps takes steps in proportion to the smaller, which is what keeps a deep tree from being quadratic.
 
-The claims are in pruning.stet and laws.stet, and the terms that they use are defined in core/prunings.stet.
+The claims are in pruning.stet, laws.stet and core/prices.stet, and the terms that they use are defined there and in core/prunings.stet and core/trees.stet.
 
 ## What's only tested
 - The stages are those of collapsing the weakest link again and again, where the package finds them in one pass.
+- The text of a price, and of each error.
 - The time that it takes to build a whole sequence. test/large.stet builds trees of up to a million nodes in six shapes, each numbered both ways, and fails if one takes longer than 300 sorts of as many numbers. That catches quadratic time in those shapes, but not another factor of log n.

@@ -1,4 +1,5 @@
-// Why the search down from the root reaches just those nodes whose parents lead up to it.
+// Why the search down from the root reaches just those nodes whose parents lead up to it, and why
+// a sum of gains can't overflow.
 
 part of trees
 
@@ -69,8 +70,7 @@ pub proof fn gain_is_bounded(tree: Tree, values: [Int], id: Int) {
   sum_bounds(tree.children[id], child => values[child], -(1 << 63), 1 << 63)
 }
 
-// The gains of the first `count` nodes, or of those whose label is in some range, add up to a
-// number that fits.
+// Of the first `count` nodes, those whose label is in some range have gains whose sum fits.
 pub proof fn gains_fit(tree: Tree, values: [Int], count: Int, labels: [Size], from: Int, to: Int) {
   require values.size == tree.parents.size,
     labels.size == values.size,
