@@ -58,11 +58,11 @@ For every list of nodes, every price and every call:
 
 Every call is also proved to end, even if the parents form a cycle, and never to panic, so no losses are large enough to overflow a sum. Running out of memory isn't covered. The node that you pass to `collapse_price` is checked at run time, and that call panics if there's no such node.
 
-`at`, `validation_losses` and `choose` are proved to take O(n) steps, as Stet counts them. Of the time to build a sequence, just one part is proved: joining two branches' heaps takes steps in proportion to the smaller, which is what keeps a deep tree from being quadratic.
+Of its speed, just one part is proved: joining two branches' heaps makes one push for each item of the smaller, which is what keeps a deep tree from taking quadratic time.
 
 The claims are in pruning.stet, laws.stet and core/prices.stet, and the terms that they use are defined there and in core/prunings.stet and core/trees.stet.
 
 ## What's only tested
 - The stages are those of collapsing the weakest link again and again, where the package finds them in one pass.
 - The text of a price, and of each error.
-- The time that it takes to build a whole sequence. test/large.stet builds trees of up to a million nodes in six shapes, each numbered both ways, and fails if one takes longer than 300 sorts of as many numbers. That catches quadratic time in those shapes, but not another factor of log n.
+- The time that a call takes. test/large.stet builds trees of up to a million nodes in six shapes, each numbered both ways, and fails if a build takes longer than 300 sorts of as many numbers, or a `choose` longer than 30. That catches quadratic time in those shapes, but not another factor of log n.

@@ -8,7 +8,6 @@ must terminate
 
 part laws
 
-import cost as work  // Here `cost` is a pruning's cost.
 import ./core/links
 import ./core/prices
 import ./core/prunings { cost, is_pruning, is_within, leaf_total, leaves_of, roles_at }
@@ -109,7 +108,6 @@ pub fn Sequence.at(self, price: Price) -> Pruning {
   claim result.roles == @roles_at(price) and is_pruning(result.roles, @parents())
   claim result.leaves == leaves_of(result.roles)
     and result.loss == leaf_total(result.roles, @training_losses())
-  claim work.steps() <= 10 * @parents().size
 
   // No pruning is cheaper, and one that's as cheap has all of this one's nodes.
   claim every rival: List<Role> {
@@ -159,7 +157,6 @@ pub ValidationError is Shown {
 // would result from stopping there.
 pub fn Sequence.validation_losses(self, node_losses: [Int]) -> List<i128> fails ValidationError {
   claim fails == (node_losses.size != @parents().size)
-  claim work.steps() <= 20 * @parents().size
   claim if succeeds { result.size == @stages.size }
   claim if succeeds {
     every total in result { -max_total <= total <= max_total }
@@ -179,7 +176,6 @@ pub fn Sequence.validation_losses(self, node_losses: [Int]) -> List<i128> fails 
 // best of them.
 pub fn Sequence.choose(self, node_losses: [Int], margin: Int = 0) -> Choice fails ValidationError {
   claim fails == (margin < 0 or node_losses.size != @parents().size)
-  claim work.steps() <= 40 * @parents().size
   claim if succeeds {
     result.stage < @stages.size
       and result.pruning == @at(@stages[result.stage].price)

@@ -7,7 +7,6 @@
 
 part proofs/links, proofs/bulk
 
-import cost
 import ./prices { Price, fractions_chain, is_under }
 import ./savings { are_collapse_prices, best_saving, net_gain, saving_of_split }
 import ./trees { Tree }
@@ -191,13 +190,10 @@ fn add_split(edit links: Heap<Link>, split_gain: i128, split_leaves: Size) -> Pr
   if extra_leaves == 0 { none } else { prices.in_lowest_terms(gain, extra_leaves) }
 }
 
-// A push climbs the heap, and no heap that fits in memory has this many levels.
-const steps_to_push = 70
-
 // The smaller heap moves into the larger, or a deep tree would take quadratic time.
 fn merge(edit links: Heap<Link>, take others: Heap<Link>) {
   proved require is_heap(links.items(), outlasts), is_heap(others.items(), outlasts)
-  claim cost.steps() <= steps_to_push * min(old links.size, old others.size)
+  claim push.calls.size == min(old links.size, old others.size)
   claim is_heap(links.items(), outlasts)
   claim total_bulk(links.items())
     == total_bulk((old links).items()) + total_bulk((old others).items())
@@ -221,7 +217,6 @@ fn merge(edit links: Heap<Link>, take others: Heap<Link>) {
 
 fn push(edit links: Heap<Link>, link: Link) {
   proved require is_heap(links.items(), outlasts)
-  claim cost.steps() < steps_to_push
   claim is_heap(links.items(), outlasts)
   claim total_bulk(links.items())
     == total_bulk((old links).items()) + bulk(link.gain, link.extra_leaves)

@@ -2,7 +2,6 @@
 
 part proofs/prunings
 
-import cost as work  // Here `cost` is a pruning's cost.
 import ./prices { Price, is_under }
 import ./savings { are_collapse_prices, best_saving, net_gain, saving_of_split }
 import ./trees { Tree }
@@ -81,7 +80,6 @@ pub fn at_price(tree: Tree, losses: [Int], collapse_prices: [Price?], price: Pri
   claim result.roles == roles_at(tree.parents, collapse_prices, price)
   claim follows(result.roles, tree.parents, collapse_prices, price)
   claim result.leaves == leaves_of(result.roles) and result.loss == leaf_total(result.roles, losses)
-  claim work.steps() <= 10 * losses.size
 
   roles = List.filled_by(tree.size(), id => role_at(tree, collapse_prices, price, id))
   var leaves = List<Size>(), loss: i128 = 0

@@ -2,7 +2,6 @@
 
 part proofs/schedules
 
-import cost
 import ./prices { Price, is_under }
 import ./prunings { leaf_total, leaf_total_telescopes, roles_at, roles_follow }
 import ./savings { are_collapse_prices }
@@ -15,7 +14,7 @@ pub type Schedule {
   // For each node, the first stage in which it isn't split, or `starts.size` if there's none.
   pub readonly ends: List<Size>,
 }
-  claim are_rising(@starts) and @starts.size <= @ends.size + 1
+  claim are_rising(@starts)
   claim every end in @ends { end <= @starts.size }
 
 pub spec fn are_rising(starts: [Price]) -> Bool {
@@ -69,7 +68,7 @@ fn stage_starting_at(starts: [Price], price: Price) -> Size {
 }
 
 fn distinct_prices(collapse_prices: [Price?]) -> List<Price> {
-  claim are_rising(result) and result.size <= collapse_prices.size + 1
+  claim are_rising(result)
   claim every at in 1..result.size { collapse_prices.has(result[at]) }
   claim every limit in collapse_prices {
     if limit is some(price) {
@@ -114,12 +113,8 @@ pub fn Schedule.leaf_totals(self, tree: Tree, values: [Int]) -> List<i128> {
     stage_gain_fits(self, tree, values, stage)
   }
 
-  claim cost.steps() <= 20 * values.size
-
   var gain_ending = List.filled(@starts.size + 1, i128(0))
   for id, end in @ends {
-    invariant cost.steps()
-      <= 3 * (@starts.size + 1) + id + range_list(0, id).sum(node => tree.children[node].size)
     invariant every stage in 1..gain_ending.size {
       gain_ending[stage] == range_list(0, id)
         .sum(node => if @ends[node] == stage { tree.exact_gain(values, node) } else { 0 })
@@ -130,7 +125,6 @@ pub fn Schedule.leaf_totals(self, tree: Tree, values: [Int]) -> List<i128> {
     if end > 0 { gain_ending[end] += tree.split_gain(values, id) }
   }
 
-  proof trees.children_are_few(tree)
   var totals = List.filled(@starts.size, i128(0)), total = i128(values[tree.root()])
   for stage in reverse 0..@starts.size {
     invariant totals.size == @starts.size

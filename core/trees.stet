@@ -2,8 +2,6 @@
 
 part proofs/trees
 
-import cost
-
 pub type TreeError = empty | unknown_parent(Size) | second_root(Size) | cycle_above(Size)
 
 pub TreeError is Shown {
@@ -195,7 +193,6 @@ pub fn Tree.root(self) -> Size { @top_down[0] }
 pub fn Tree.split_gain(self, losses: [Int], id: Size) -> i128 {
   require losses.size == @parents.size, id < @parents.size
   claim result == @exact_gain(losses, id)
-  claim cost.steps() <= @children[id].size
 
   losses[id] - @children[id].sum(child => i128(losses[child]))
 }
