@@ -21,9 +21,27 @@ pub fn collapse_prices(nodes: [Node]) -> List<Price?> {
   List.filled_by(nodes.size, node => sequence.collapse_price(node))
 }
 
+// A `require` on a public call is let off by the package's own `must not panic`. So this makes every
+// call with any arguments at all, except that a node has to be one of the tree's.
+pub fn make_every_call(nodes: [Node], held_out: [Int], top: i128, bottom: Int, margin: Int) {
+  claim never panics
+  claim terminates
+
+  price = Price(top, bottom)
+  _ = Price.zero().is_below(price)
+  _ = "{price}"
+
+  sequence = Sequence(nodes)
+  _ = sequence.at(price)
+  for node in 0..nodes.size { _ = sequence.collapse_price(node) }
+  _ = sequence.validation_losses(held_out)
+  _ = sequence.stages[sequence.choose(held_out, margin).stage]
+}
+
 fn main() {
   nodes = [Node { parent: none, loss: 1 }]
   _ = collapse_prices(nodes)
+  make_every_call(nodes, [1], 7, 2, 0)
 }
 END
 
