@@ -14,6 +14,7 @@
 6. Validation gives me the smallest pruning of the sequence that's within my margin of the best validation loss.
 7. Every tree is accepted, whatever its shape, depth or numbering, and anything that isn't a tree is refused, for a true reason.
 8. No tree, loss, price or margin makes a call panic or run forever, and no shape of tree makes it take quadratic time.
+9. If a call requires something of me, I can test it first, and prove it from my own program.
 
 ## Other rules
 - A loss may be negative, as a log-likelihood can be.

@@ -36,7 +36,8 @@ demo/main.stet is a longer example, which prunes a decision tree.
 | `Sequence(nodes)` | The sequence. It fails with a `TreeError` unless the nodes form one tree. |
 | `sequence.stages` | Each best pruning, from price 0 up: the `price` at which it starts, its `loss`, its `leaf_count` and the nodes that `collapsed` into leaves there. |
 | `sequence.at(price)` | The best pruning at a price: its `leaves`, its `loss`, and `roles`, which says whether each node is `:split`, a `:leaf` or `:removed`. |
-| `sequence.collapse_price(node)` | The lowest price at which a node isn't split, or none if no price is that high. |
+| `sequence.collapse_price(node)` | The lowest price at which a node isn't split, or none if no price is that high. The node has to exist. |
+| `sequence.node_count()` | How many nodes the whole tree has. They're numbered from 0. |
 | `sequence.validation_losses(node_losses)` | Each stage's validation loss, from one validation loss for each node. |
 | `sequence.choose(node_losses, margin = 0)` | The smallest stage whose validation loss is at most `margin` above the best. |
 | `Price(numerator, denominator = 1)` | An exact price, which can't be negative. Compare two with `==` or `is_below`. |
@@ -56,7 +57,7 @@ For every list of nodes, every price and every call:
 - A stage's `collapsed` has, in increasing order, just those of its leaves that were split in the stage before, or for the first stage, in the whole tree. No node is in two of those lists, and only the first can be empty.
 - `choose` returns a stage that's within the margin of the best validation loss, and every other stage within the margin has all of its nodes. It fails only for a negative margin or the wrong number of losses.
 
-Every call is also proved to end, even if the parents form a cycle, and never to panic, so no losses are large enough to overflow a sum. Running out of memory isn't covered. The node that you pass to `collapse_price` is checked at run time, and that call panics if there's no such node.
+Every call is also proved to end, even if the parents form a cycle, and never to panic, so no losses are large enough to overflow a sum. Running out of memory isn't covered. The one exception is `collapse_price`, which panics if its node is negative or isn't below `node_count()`.
 
 Of its speed, just one part is proved: joining two branches' heaps makes one push for each item of the smaller, which is what keeps a deep tree from taking quadratic time.
 

@@ -64,6 +64,9 @@ pub fn Sequence.new(nodes: [Node]) -> Sequence fails TreeError {
       and result.training_losses() == nodes.map(node => node.loss)
   }
 
+  // This follows from the claim above, but an importer's guards can only use one that's this short.
+  claim if succeeds { result.node_count() == nodes.size }
+
   tree = Tree(nodes.map(node => node.parent))
   losses = nodes.map(node => node.loss)
   collapse_prices = links.collapse_prices(tree, losses)
@@ -102,6 +105,9 @@ fn list_stages(tree: Tree, losses: [Int], schedule: Schedule) -> List<Stage> {
   })
 }
 
+// How many nodes the whole tree has.
+pub fn Sequence.node_count(self) -> Size { @losses.size }
+
 // Returns the pruning whose loss plus `price` for each leaf is least. If several tie, it's the
 // smallest of them.
 pub fn Sequence.at(self, price: Price) -> Pruning {
@@ -127,7 +133,7 @@ pub fn Sequence.at(self, price: Price) -> Pruning {
 // has. That's 0 for a node with no children. It's none if the node is split at every price, which
 // can only happen in a line of only children that starts at the root.
 pub fn Sequence.collapse_price(self, node: Int) -> Price? {
-  require 0 <= node < @collapse_prices.size
+  require 0 <= node < @node_count()
   claim every price: Price {
     (@roles_at(price)[node] is :split) == prices.is_under(price, result)
   }

@@ -21,6 +21,11 @@ pub fn collapse_prices(nodes: [Node]) -> List<Price?> {
   List.filled_by(nodes.size, node => sequence.collapse_price(node))
 }
 
+pub fn look_up(sequence: Sequence, node: Int) -> Price? {
+  if not (0 <= node < sequence.node_count()) { panic("there's no such node") }
+  sequence.collapse_price(node)
+}
+
 // A `require` on a public call is let off by the package's own `must not panic`. So this makes every
 // call with any arguments at all, except that a node has to be one of the tree's.
 pub fn make_every_call(nodes: [Node], held_out: [Int], top: i128, bottom: Int, margin: Int) {
@@ -41,6 +46,7 @@ pub fn make_every_call(nodes: [Node], held_out: [Int], top: i128, bottom: Int, m
 fn main() {
   nodes = [Node { parent: none, loss: 1 }]
   _ = collapse_prices(nodes)
+  _ = look_up(Sequence(nodes), 0)
   make_every_call(nodes, [1], 7, 2, 0)
 }
 END

@@ -21,6 +21,11 @@ test "a tree of one node is its own pruning" {
     == Pruning { roles: [:leaf], leaves: [0], loss: -5 }
 }
 
+test "the node count is that of the whole tree, however much is pruned" {
+  expect Sequence(seven_nodes()).node_count() == 7
+  expect Sequence(tree_of([none, 0, 0], [1, 1, 1])).node_count() == 3
+}
+
 test "nodes that aren't a tree are refused" {
   expect Sequence([]) fails :empty
   expect Sequence(tree_of([1, 0], [1, 1])) fails :cycle_above(0)
