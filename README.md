@@ -52,10 +52,10 @@ For every list of nodes, every price and every call:
 - No pruning has less loss plus price of leaves than the one that `at` returns, and any that ties with it has all of its nodes. Its `leaves` and `loss` are those of its `roles`.
 - Raising the price never brings a node back.
 - A node is split at just the prices below its `collapse_price`, compared as exact fractions.
-- Every `Price` is in lowest terms, so two are `==` just if they're the same fraction.
+- `Price(numerator, denominator)` is that fraction in lowest terms, so two prices are `==` just if they're the same fraction. It fails only for a negative numerator or a denominator that isn't positive, and its error says which.
 - The stages start at 0 and rise, and the pruning changes at their prices and nowhere else. Each stage's loss, leaf count and validation loss are those of its pruning.
 - A stage's `collapsed` has, in increasing order, just those of its leaves that were split in the stage before, or for the first stage, in the whole tree. No node is in two of those lists, and only the first can be empty.
-- `choose` returns a stage that's within the margin of the best validation loss, and every other stage within the margin has all of its nodes. It fails only for a negative margin or the wrong number of losses.
+- `choose` returns a stage that's within the margin of the best validation loss, and every other stage within the margin has all of its nodes. It fails only for a negative margin or the wrong number of losses, and its error says which.
 
 Every call is also proved to end, even if the parents form a cycle, and never to panic, so no losses are large enough to overflow a sum. Running out of memory isn't covered. The one exception is `collapse_price`, which panics if its node is negative or isn't below `node_count()`.
 

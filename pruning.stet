@@ -163,6 +163,7 @@ pub ValidationError is Shown {
 // would result from stopping there.
 pub fn Sequence.validation_losses(self, node_losses: [Int]) -> List<i128> fails ValidationError {
   claim fails == (node_losses.size != @parents().size)
+  claim if fails error { error is :not_one_loss_per_node }
   claim if succeeds { result.size == @stages.size }
   claim if succeeds {
     every total in result { -max_total <= total <= max_total }
@@ -182,6 +183,13 @@ pub fn Sequence.validation_losses(self, node_losses: [Int]) -> List<i128> fails 
 // best of them.
 pub fn Sequence.choose(self, node_losses: [Int], margin: Int = 0) -> Choice fails ValidationError {
   claim fails == (margin < 0 or node_losses.size != @parents().size)
+  claim if fails error {
+    match error {
+      :not_one_loss_per_node => node_losses.size != @parents().size
+      :negative_margin => margin < 0
+    }
+  }
+
   claim if succeeds {
     result.stage < @stages.size
       and result.pruning == @at(@stages[result.stage].price)

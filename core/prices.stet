@@ -30,6 +30,13 @@ pub PriceError is Shown {
 // `Price(3)` is 3 for each leaf, and `Price(7, 2)` is three and a half.
 pub fn Price.new(numerator: i128, denominator: Int = 1) -> Price fails PriceError {
   claim fails == (numerator < 0 or denominator <= 0)
+  claim if fails error {
+    match error {
+      :negative_numerator => numerator < 0
+      :denominator_not_positive => denominator <= 0
+    }
+  }
+
   claim if succeeds {
     result.numerator * denominator == numerator * result.denominator
   }
