@@ -66,4 +66,5 @@ The claims are in pruning.stet, laws.stet and core/prices.stet, and the terms th
 ## What's only tested
 - The stages are those of collapsing the weakest link again and again, where the package finds them in one pass.
 - The text of a price, and of each error.
+- The defaults: a margin of 0, and a denominator of 1.
 - The time that a call takes. test/large.stet builds trees of up to a million nodes in six shapes, each numbered both ways, and fails if a build takes longer than 300 sorts of as many numbers, or a `choose` longer than 30. That catches quadratic time in those shapes, but not another factor of log n.

@@ -22,6 +22,14 @@ test chosen_leaves {
   Int.max_value() => [0]
 }
 
+test "with no margin given, a smaller tree that's worse by 1 isn't picked" {
+  sequence = Sequence(seven_nodes())
+  losses = [5, 9, 9, 1, 1, 1, 1]
+  expect sequence.validation_losses(losses) == [4, 11, 18, 5]
+  expect sequence.choose(losses).stage == 0
+  expect sequence.choose(losses, margin: 1).stage == 3
+}
+
 test "a tie in validation goes to the smaller tree, even past a worse one" {
   sequence = Sequence(seven_nodes())
   losses = [4, 9, 9, 1, 1, 1, 1]
