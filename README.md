@@ -44,7 +44,7 @@ demo/main.stet is a longer example, which prunes a decision tree.
 
 Nodes may come in any order and have any number of children, and a split may make the loss worse. A loss is any Int. It's a total and not an average, since a pruning's loss is the sum of its leaves'. A split into an only child adds no leaf, so it goes only if it gains nothing or an ancestor collapses.
 
-Building the sequence takes O(n log² n) time at worst, and the calls that take a price or validation losses take O(n). Nothing recurses, so a tree can be of any depth. A million nodes take a second or so, and about 250 MB.
+Building the sequence takes O(n log² n) time at worst, the calls that take a price or validation losses take O(n), and `collapse_price` takes O(1). Nothing recurses, so a tree can be of any depth. A million nodes take a second or so, and about 250 MB.
 
 ## What's proved
 For every list of nodes, every price and every call:
@@ -67,4 +67,4 @@ The claims are in pruning.stet, laws.stet and core/prices.stet, and the terms th
 - The stages are those of collapsing the weakest link again and again, where the package finds them in one pass.
 - The text of a price, and of each error.
 - The defaults: a margin of 0, and a denominator of 1.
-- The time that a call takes. test/large.stet builds trees of up to a million nodes in six shapes, each numbered both ways, and fails if a build takes longer than 300 sorts of as many numbers, or a `choose` longer than 30. That catches quadratic time in those shapes, but not another factor of log n.
+- The time that a call takes. test/large.stet builds trees of up to a million nodes in six shapes, each numbered both ways, and fails if a build takes longer than 300 sorts of as many numbers, or if a `choose`, or asking for every node's `collapse_price`, takes longer than 30. That catches quadratic time in those shapes, but not another factor of log n.

@@ -73,10 +73,28 @@ fn time_to_sort(size: Size) -> Duration {
   elapsed
 }
 
+// Asking for every node's collapse price has to take about as long as one pass over the nodes. This
+// gives up at the limit, since a pass for each node would take minutes.
+fn looks_up_all_within(sequence: Sequence, limit: Duration) -> Bool {
+  start = Clock.monotonic()
+  var splits = 0
+  for node in 0..sequence.node_count() {
+    if sequence.collapse_price(node) != Price.zero() { splits += 1 }
+    if node % 1024 == 0 and Clock.monotonic() - start > limit { return false }
+  }
+
+  if splits != sequence.at(Price.zero()).roles.count(role => role is :split) {
+    panic("the nodes that outlast price 0 aren't those that it splits")
+  }
+
+  true
+}
+
 // These are several times what the slowest shape takes. A build that merges its heaps the wrong way
 // round takes over 3,000 sorts at the first size.
 const sorts_to_build = 300
 const sorts_to_choose = 30
+const sorts_to_look_up = 30
 
 // Checks the answers for one tree, and returns whether they came in time.
 fn run(name: Str, nodes: [Node], held_out: [Int]) -> Bool {
@@ -97,7 +115,9 @@ fn run(name: Str, nodes: [Node], held_out: [Int]) -> Bool {
   Console.print(
     "{name}: {count} stages in {build_time}, a choice in {choose_time}, a sort in {sort_time}"
   )
-  build_time <= sort_time * sorts_to_build and choose_time <= sort_time * sorts_to_choose
+  build_time <= sort_time * sorts_to_build
+    and choose_time <= sort_time * sorts_to_choose
+    and looks_up_all_within(sequence, sort_time * sorts_to_look_up)
 }
 
 fn main() {
