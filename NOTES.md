@@ -4,6 +4,8 @@
 - **Can a price be negative?** The spec doesn't say. It can't: that would pay a tree to keep splits that make its loss worse. So the sequence starts at price 0, where the splits that gain nothing have already gone, and validation never picks a tree that has them.
 - **What is the margin measured in?** It's an amount of validation loss, and not a percentage or a number of standard errors, since the package sees only one validation loss for each node.
 - **What is "smaller" when a node has an only child?** Collapsing it saves a node but no leaf. Smaller is taken to mean fewer nodes, so such a link goes if it gains nothing, and otherwise no price removes it. The sequence then ends with one leaf that isn't the root.
+- **Does the package have to serve programs that say `must not panic`?** Stet 55 rejects them, because the proofs that its indexes and sums fit need its claims, and an importer's `must` line doesn't use those. They can write `claim never panics` instead. To serve them, the sums of gains would probably need wrapping or clamping arithmetic, which would turn a later bug from a panic into a wrong price.
+- **Should `collapse_price` fail for a node that doesn't exist?** It panics, as a list's index does, and a caller can test the node against `node_count()` first. If it failed instead, every caller would have an error to handle.
 
 ## Rules that must always hold
 1. At any price, no pruning of my tree costs less than the one that I get, where cost is the leaves' loss plus the price for each leaf.

@@ -4,6 +4,8 @@ Computes the whole sequence of best prunings of any tree as the price of a leaf 
 
 Add it to your program with `stet add PATH/TO/pruning trees/pruning`. That checks the proof that it can't panic, which may take half a minute the first time.
 
+Your program can say `must only panic explicitly`, and the function that calls the package can say `claim never panics`, as in test/importer.sh. But Stet 55 rejects a program that says `must not panic` and builds a sequence, since that line doesn't use the claims of a package that you've added.
+
 ```
 import trees/pruning { Node, Price, Sequence }
 
