@@ -1,11 +1,7 @@
 # Notes
 
 ## Open questions
-- **Can a price be negative?** The spec doesn't say. It can't: that would pay a tree to keep splits that make its loss worse. So the sequence starts at price 0, where the splits that gain nothing have already gone, and validation never picks a tree that has them.
-- **What is the margin measured in?** It's an amount of validation loss, and not a percentage or a number of standard errors, since the package sees only one validation loss for each node.
-- **What is "smaller" when a node has an only child?** Collapsing it saves a node but no leaf. Smaller is taken to mean fewer nodes, so such a link goes if it gains nothing, and otherwise no price removes it. The sequence then ends with one leaf that isn't the root.
-- **Does the package have to serve programs that say `must not panic`?** Stet 55 rejects them, because the proofs that its indexes and sums fit need its claims, and an importer's `must` line doesn't use those. They can write `claim never panics` instead. To serve them, the sums of gains would probably need wrapping or clamping arithmetic, which would turn a later bug from a panic into a wrong price.
-- **Should `collapse_price` fail for a node that doesn't exist?** It panics, as a list's index does, and a caller can test the node against `node_count()` first. If it failed instead, every caller would have an error to handle.
+None.
 
 ## Rules that must always hold
 1. At any price, no pruning of my tree costs less than the one that I get, where cost is the leaves' loss plus the price for each leaf.
@@ -17,7 +13,18 @@
 7. Every tree is accepted, whatever its shape, depth or numbering, and anything that isn't a tree is refused, for a true reason.
 8. No tree, loss, price or margin makes a call panic or run forever, and no shape of tree makes it take quadratic time.
 9. If a call requires something of me, I can test it first, and prove it from my own program.
+10. In cross-validation, rounding never decides a match or a choice, however large the losses, rows or prices are.
+11. Cross-validation gives me the smallest stage within my allowance, and reordering the folds never changes which.
+12. No input makes cross-validation panic or run forever.
 
 ## Other rules
 - A loss may be negative, as a log-likelihood can be.
 - A validation loss that's exactly the margin above the best is within the margin.
+- A price can't be negative. So the sequence starts at price 0, where the splits that gain nothing have already gone, and validation never picks a tree that has them.
+- A single validation's margin is an amount of loss.
+- Smaller means fewer nodes. So if the root's only child loses less than it does, the sequence ends with one leaf that isn't the root.
+- A main stage matches the fold's stage that's best at its typical price, times the fold's training rows over the main tree's. Exactly on a boundary, that's the smaller tree. The main tree's last stage matches each fold's last, even if it's also the first.
+- A total's standard error comes from how far each fold's loss is from its share of the total, by held-out rows.
+- The best stage is the smallest of those with the least total. The allowance is counted in that stage's standard errors, and is 1 unless I say. A total that's exactly that far above is within it, and stages between the best and the choice may be outside it.
+- Cross-validation refuses fewer than two folds, a row count below 1, a fold without one held-out loss for each node, and an allowance that's negative or has a denominator below 1. The folds' row counts needn't add up.
+- If cross-validation has several reasons to refuse, it gives the first, in the order of its arguments. An allowance of -1/-2 is refused for its denominator.
