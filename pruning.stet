@@ -1,14 +1,17 @@
 // Computes the best pruning of a tree at every price of a leaf, and picks among those prunings by
-// their validation losses.
+// their validation losses, or by cross-validation.
 
 pub module
 
 must not panic
 must terminate
 
-part laws
+part cross_validation, laws
 
+import big { Integer }
+import ./core/estimates { Estimate }
 import ./core/links
+import ./core/matching
 import ./core/prices
 import ./core/prunings { cost, is_pruning, is_within, leaf_total, leaves_of, roles_at }
 import ./core/savings { are_collapse_prices }

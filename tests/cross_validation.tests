@@ -1,0 +1,104 @@
+import pruning { CrossValidation, CrossValidationError, Fold, Node, Sequence }
+import ./samples { seven_nodes, tree_of }
+
+// Its stages start at 0 and at `gain`.
+fn stump(gain: Int) -> List<Node> { tree_of([none, 0, 0], [gain, 0, 0]) }
+
+fn fold(nodes: [Node], training_rows: Int, held_out_rows: Int, losses: [Int]) -> Fold {
+  Fold { sequence: Sequence(nodes), training_rows, held_out_rows, held_out_losses: losses }
+}
+
+fn three_folds() -> List<Fold> {
+  [
+    fold(tree_of([none, 0, 0, 1, 1, 2, 2], [40, 14, 13, 6, 7, 4, 5]), 60, 30, [
+      22, 8, 7, 4, 5, 3, 3,
+    ]),
+    fold(tree_of([none, 0, 0, 1, 1], [40, 14, 12, 5, 6]), 60, 30, [20, 9, 5, 3, 3]),
+    fold(tree_of([none, 0, 0], [40, 13, 14]), 60, 30, [21, 9, 9]),
+  ]
+}
+
+fn two_stumps() -> List<Fold> {
+  [fold(stump(5), 10, 10, [6, 1, 2]), fold(stump(5), 10, 10, [8, 3, 4])]
+}
+
+// Each line has a stage's matches, fold losses, total and standard error.
+fn lines(found: CrossValidation) -> List<Text> {
+  found.scores.map(score => {
+    "{score.matches}; {score.fold_losses}; {score.total}; {score.standard_error.to_fixed(6)}"
+  })
+}
+
+test "each stage gets its matches, their losses, the total and its standard error" {
+  expect lines(Sequence(seven_nodes()).cross_validate(90, three_folds())) == [
+    "[0, 0, 0]; [15, 11, 18]; 44; 6.082763",  // √37
+    "[1, 0, 0]; [14, 11, 18]; 43; 6.082763",
+    "[2, 1, 0]; [15, 14, 18]; 47; 3.605551",  // √13
+    "[3, 2, 1]; [22, 20, 21]; 63; 1.732051",  // √3
+  ]
+}
+
+test "a fold's share of the total goes by the rows that it held out" {
+  folds = [fold(stump(5), 30, 10, [4, 1, 2]), fold(stump(5), 10, 30, [9, 4, 5])]
+  found = Sequence(stump(10)).cross_validate(40, folds)
+  expect lines(found) == ["[0, 0]; [3, 9]; 12; 0.000000", "[1, 1]; [4, 9]; 13; 1.500000"]
+}
+
+test "on a boundary, the match is the smaller tree" {
+  sequence = Sequence(tree_of([none, 0, 0, 1, 1], [10, 2, 0, 0, 0]))
+  folds = [fold(stump(2), 10, 10, [5, 1, 1]), fold(stump(3), 10, 10, [5, 1, 1])]
+  expect lines(sequence.cross_validate(20, folds))[1] == "[1, 0]; [5, 2]; 7; 3.000000"
+}
+
+test "a hair below a boundary, the match is the larger tree" {
+  m = 1_000_000_000_000_000_000
+  sequence = Sequence(tree_of([none, 0, 0, 1, 1], [2 * m, m - 1, 0, 0, 0]))
+  folds = [fold(stump(m / 2), 1, 1, [5, 1, 1]), fold(stump(m / 2 - 1), 1, 1, [5, 1, 1])]
+  expect sequence.cross_validate(2, folds).scores[1].matches == [0, 1]
+}
+
+test "a tree with one stage matches each fold's last" {
+  found = Sequence(tree_of([none], [5])).cross_validate(20, two_stumps())
+  expect lines(found) == ["[1, 1]; [6, 8]; 14; 2.000000"]
+}
+
+test "too few folds or rows are refused" {
+  sequence = Sequence(seven_nodes())
+  expect sequence.cross_validate(90, three_folds()[..each(0, 1)]) fails :too_few_folds
+  expect sequence.cross_validate(each(0, Int.min_value()), three_folds()) fails :no_main_rows
+}
+
+test "a fold that's at fault is named" {
+  sequence = Sequence(seven_nodes())
+  at = Size(each(0..3))
+  rows = each(0, -1)
+  var folds = three_folds()
+  folds[at].held_out_losses = List.filled(each(0, 2, 8), 1)
+  expect sequence.cross_validate(90, folds) fails :not_one_loss_per_node(at)
+  folds[at].held_out_rows = rows
+  expect sequence.cross_validate(90, folds) fails :no_held_out_rows(at)
+  folds[at].training_rows = rows
+  expect sequence.cross_validate(90, folds) fails :no_training_rows(at)
+}
+
+test "one fault is enough, and the first fold that has one is named" {
+  sequence = Sequence(seven_nodes())
+  var folds = three_folds()
+  folds[2].held_out_rows = 0
+  expect sequence.cross_validate(90, folds) fails :no_held_out_rows(2)
+  folds = three_folds()
+  folds[1].held_out_losses = [20, 9, 5, 3, 3, 1, 1]
+  expect sequence.cross_validate(90, folds) fails :not_one_loss_per_node(1)
+  folds[2].training_rows = 0
+  expect sequence.cross_validate(90, folds) fails :not_one_loss_per_node(1)
+}
+
+fn message(error: CrossValidationError) -> Text { "{error}" }
+
+test message {
+  :too_few_folds            => "cross-validation needs at least two folds"
+  :no_main_rows             => "the main tree has to be grown on at least one row"
+  :no_training_rows(0)      => "the tree of fold 0 has to be grown on at least one row"
+  :no_held_out_rows(2)      => "fold 2 has to hold out at least one row"
+  :not_one_loss_per_node(1) => "fold 1 has to have one held-out loss for each node"
+}
