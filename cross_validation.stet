@@ -20,6 +20,10 @@ pub data Score {
 
 pub data CrossValidation {
   scores: List<Score>,  // One for each stage of the main tree.
+  best: Size,           // The stage with the least total, or the smallest of those that tie.
+  stage: Size,          // The stage that was chosen, whose pruning and total these are.
+  pruning: Pruning,
+  total: Integer,
 }
 
 // A case that holds a number gives the position of the fold that's at fault.
@@ -29,6 +33,8 @@ pub type CrossValidationError =
   | no_training_rows(Size)
   | no_held_out_rows(Size)
   | not_one_loss_per_node(Size)
+  | denominator_not_positive
+  | negative_allowance
 
 pub CrossValidationError is Shown {
   fn text(self) -> Text {
@@ -38,15 +44,35 @@ pub CrossValidationError is Shown {
       :no_training_rows(fold) => "the tree of fold {fold} has to be grown on at least one row"
       :no_held_out_rows(fold) => "fold {fold} has to hold out at least one row"
       :not_one_loss_per_node(fold) => "fold {fold} has to have one held-out loss for each node"
+      :denominator_not_positive => "an allowance's denominator has to be positive"
+      :negative_allowance => "an allowance can't be a negative number of standard errors"
     }
   }
 }
 
-// Scores each stage of this tree, which was grown on `rows` rows, by its matches in the folds.
-pub fn Sequence.cross_validate(self, rows: Int, folds: [Fold]) -> CrossValidation
-    fails CrossValidationError {
+// Scores each stage of this tree, which was grown on `rows` rows, by its matches in the folds. Then
+// picks the smallest whose total is above the best's by at most `allowance` of the best's standard
+// errors.
+pub fn Sequence.cross_validate(
+  self,
+  rows: Int,
+  folds: [Fold],
+  allowance: Allowance = Allowance { numerator: 1 },
+) -> CrossValidation fails CrossValidationError {
   check_folds(rows, folds)
+  if allowance.denominator < 1 { fail :denominator_not_positive }
+  if allowance.numerator < 0 { fail :negative_allowance }
 
+  scores = @score_stages(rows, folds)
+  best = last_best(scores)
+  estimate = Estimate(scores[best].fold_losses, folds.map(fold => fold.held_out_rows))
+  stage = scores.find_last_where(score => estimate.allows(score.total, allowance))
+    else panic("the best is within the allowance")
+  total = scores[stage].total
+  CrossValidation { scores, best, stage, pruning: @at(@stages[stage].price), total }
+}
+
+fn Sequence.score_stages(self, rows: Int, folds: [Fold]) -> List<Score> {
   matches = folds.map(fold => {
     matching.match_stages(@schedule, rows, fold.sequence.schedule, fold.training_rows)
   })
@@ -66,7 +92,18 @@ pub fn Sequence.cross_validate(self, rows: Int, folds: [Fold]) -> CrossValidatio
     })
   }
 
-  CrossValidation { scores }
+  scores
+}
+
+fn last_best(scores: [Score]) -> Size {
+  require not scores.is_empty()
+
+  var best: Size = 0
+  for at, score in scores {
+    if score.total.compare(scores[best].total) <= 0 { best = at }
+  }
+
+  best
 }
 
 fn check_folds(rows: Int, folds: [Fold]) fails CrossValidationError {

@@ -18,6 +18,7 @@ import ./core/savings { are_collapse_prices }
 import ./core/schedules { Schedule }
 import ./core/trees { Tree, is_tree, max_total }
 
+pub type Allowance = estimates.Allowance
 pub type Price = prices.Price
 pub type PriceError = prices.PriceError
 pub type Pruning = prunings.Pruning

@@ -1,7 +1,7 @@
-// The total of some folds' losses, and its standard error.
+// The total of some folds' losses, its standard error, and which totals are near enough to it.
 
 import big { Integer }
-import ./products { square, wide_product }
+import ./products { product, square, wide_product }
 
 // A total, and the square of its standard error as an exact fraction.
 pub data Estimate { total: Integer, numerator: Integer, denominator: Integer }
@@ -35,3 +35,13 @@ pub fn Estimate.standard_error(self) -> F64 {
 // No list of folds takes an estimate's numbers past 2^600, and an F64 goes up to 2^1023. But
 // `to_float` has no claims, so a panic here couldn't be proved unreachable.
 fn to_float(number: Integer) -> F64 { number.to_float() else F64.infinity() }
+
+// A number of standard errors, as an exact fraction.
+pub data Allowance { numerator: Int, denominator: Int = 1 }
+
+// Whether a total that isn't below this one is above it by at most that many standard errors. Both
+// sides are squared and multiplied by their denominators, so that nothing is rounded.
+pub fn Estimate.allows(self, total: Integer, allowance: Allowance) -> Bool {
+  excess = product(square(total.sub(@total).mul_int(allowance.denominator)), @denominator)
+  excess.compare(@numerator.mul_int(allowance.numerator).mul_int(allowance.numerator)) <= 0
+}

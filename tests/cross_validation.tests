@@ -1,4 +1,4 @@
-import pruning { CrossValidation, CrossValidationError, Fold, Node, Sequence }
+import pruning { Allowance, CrossValidation, CrossValidationError, Fold, Node, Sequence }
 import ./samples { seven_nodes, tree_of }
 
 // Its stages start at 0 and at `gain`.
@@ -42,6 +42,9 @@ test "a fold's share of the total goes by the rows that it held out" {
   folds = [fold(stump(5), 30, 10, [4, 1, 2]), fold(stump(5), 10, 30, [9, 4, 5])]
   found = Sequence(stump(10)).cross_validate(40, folds)
   expect lines(found) == ["[0, 0]; [3, 9]; 12; 0.000000", "[1, 1]; [4, 9]; 13; 1.500000"]
+
+  // It's the best stage's standard error that counts.
+  expect Sequence(stump(10)).cross_validate(40, folds, Allowance { numerator: 1000 }).stage == 0
 }
 
 test "on a boundary, the match is the smaller tree" {
@@ -60,6 +63,81 @@ test "a hair below a boundary, the match is the larger tree" {
 test "a tree with one stage matches each fold's last" {
   found = Sequence(tree_of([none], [5])).cross_validate(20, two_stumps())
   expect lines(found) == ["[1, 1]; [6, 8]; 14; 2.000000"]
+  expect found.stage == 0 and found.pruning.leaves == [0]
+}
+
+fn choice(found: CrossValidation) -> Text {
+  "best {found.best}, stage {found.stage}, leaves {found.pruning.leaves}, total {found.total}"
+}
+
+test "the choice is the smallest stage within the allowance, which is 1 if none is given" {
+  sequence = Sequence(seven_nodes())
+  expect choice(sequence.cross_validate(90, three_folds()))
+    == "best 1, stage 2, leaves [1, 2], total 47"
+
+  allowance = Allowance { numerator: each(0, 1), denominator: 2 }
+  expect choice(sequence.cross_validate(90, three_folds(), allowance))
+    == "best 1, stage 1, leaves [1, 5, 6], total 43"
+}
+
+test "exactly one standard error above the best is within" {
+  sequence = Sequence(stump(10))
+  found = sequence.cross_validate(20, two_stumps())
+  expect lines(found) == ["[0, 0]; [3, 7]; 10; 4.000000", "[1, 1]; [6, 8]; 14; 2.000000"]
+  expect found.stage == 1
+
+  allowance = Allowance { numerator: 999_999, denominator: 1_000_000 }
+  expect sequence.cross_validate(20, two_stumps(), allowance).stage == 0
+}
+
+test "a total that's 1 beyond a huge standard error is outside" {
+  // Stage 0 has losses of 0 and m, so its total and its standard error are both m.
+  m = each(4, 1 << 61)
+  over = each(0, 1)
+  rows = each(1, Int.max_value())
+  folds = [fold(stump(5), rows, rows, [m, 0, 0]), fold(stump(5), rows, rows, [m + over, m, 0])]
+  sequence = Sequence(stump(10))
+  expect sequence.cross_validate(rows, folds).stage == 1 - over
+
+  most = Int.max_value()
+  expect sequence.cross_validate(rows, folds, Allowance {
+    numerator: most,
+    denominator: most,
+  }).stage == 1 - over
+
+  expect sequence.cross_validate(rows, folds, Allowance {
+    numerator: most - 1,
+    denominator: most,
+  }).stage == 0
+}
+
+test "if totals tie, the best is the smallest of them" {
+  same = fold(seven_nodes(), 90, 30, [20, 5, 5, 2, 3, 2, 3])
+  found = Sequence(seven_nodes()).cross_validate(90, [same, same])
+  expect found.scores.map(score => "{score.total}") == ["20", "20", "20", "40"]
+  expect found.scores.all(score => score.standard_error == 0.0)
+  expect choice(found) == "best 2, stage 2, leaves [1, 2], total 20"
+}
+
+test "the choice may lie beyond stages that are outside the allowance" {
+  folds = [
+    fold(seven_nodes(), 90, 30, [6, 50, 50, 1, 1, 1, 1]),
+    fold(seven_nodes(), 90, 30, [10, 50, 50, 2, 2, 2, 2]),
+  ]
+
+  found = Sequence(seven_nodes()).cross_validate(90, folds)
+  expect found.scores.map(score => "{score.total}") == ["12", "106", "200", "16"]
+  expect choice(found) == "best 0, stage 3, leaves [0], total 16"
+}
+
+fn stage_allowing(numerator: Int, denominator: Int) -> Size {
+  Sequence(seven_nodes())
+    .cross_validate(90, three_folds(), Allowance { numerator, denominator }).stage
+}
+
+test "an allowance that's negative, or has a denominator below 1, is refused" {
+  expect stage_allowing(-1, 1) fails :negative_allowance
+  expect stage_allowing(each(1, 0, -1), each(0, -2)) fails :denominator_not_positive
 }
 
 test "too few folds or rows are refused" {
@@ -101,4 +179,6 @@ test message {
   :no_training_rows(0)      => "the tree of fold 0 has to be grown on at least one row"
   :no_held_out_rows(2)      => "fold 2 has to hold out at least one row"
   :not_one_loss_per_node(1) => "fold 1 has to have one held-out loss for each node"
+  :denominator_not_positive => "an allowance's denominator has to be positive"
+  :negative_allowance       => "an allowance can't be a negative number of standard errors"
 }
