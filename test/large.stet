@@ -1,7 +1,8 @@
 // Runs trees of up to a million nodes through the package, in the shapes that are slowest for it
-// and for the textbook loop. It checks their answers, and that no shape takes quadratic time.
+// and for the textbook loop. It checks their answers, and that no shape takes quadratic time. Then
+// it does the same for cross-validation.
 
-import pruning { Node, Price, Sequence }
+import pruning { Fold, Node, Price, Sequence }
 import random
 
 // Quadratic code fails at the first size in seconds, where it would take minutes at the second.
@@ -95,6 +96,7 @@ fn looks_up_all_within(sequence: Sequence, limit: Duration) -> Bool {
 const sorts_to_build = 300
 const sorts_to_choose = 30
 const sorts_to_look_up = 30
+const sorts_to_cross_validate = 300
 
 // Checks the answers for one tree, and returns whether they came in time.
 fn run(name: Str, nodes: [Node], held_out: [Int]) -> Bool {
@@ -120,6 +122,74 @@ fn run(name: Str, nodes: [Node], held_out: [Int]) -> Bool {
     and looks_up_all_within(sequence, sort_time * sorts_to_look_up)
 }
 
+// The fold's loss has to be that of its match's leaves, and the match has to hold the typical
+// price, as nearly as floats can tell.
+fn check_match(sequence: Sequence, rows: Int, fold: Fold, at: Size, matched: Size, loss: i128) {
+  stages = fold.sequence.stages
+  leaves = fold.sequence.at(stages[matched].price).leaves
+  if loss != leaves.sum(id => i128(fold.held_out_losses[id])) {
+    panic("a fold's loss in stage {at} isn't that of its match")
+  }
+
+  next = sequence.stages.get(at + 1) else return
+  typical = (to_float(sequence.stages[at].price) * to_float(next.price)).sqrt()
+  scaled = typical * F64(fold.training_rows) / F64(rows)
+  if scaled < to_float(stages[matched].price) * (1.0 - 1e-12)
+      or (stages.get(matched + 1) is some(after)
+        and scaled > to_float(after.price) * (1.0 + 1e-12)) {
+    panic("the match of stage {at} isn't the best at its typical price")
+  }
+}
+
+fn to_float(price: Price) -> F64 { F64(price.numerator) / F64(price.denominator) }
+
+// Checks the answers for one set of folds, and returns whether they came in time.
+fn run_folds(name: Str, sequence: Sequence, rows: Int, folds: [Fold]) -> Bool {
+  sort_time = time_to_sort(folds.sum(fold => Int(fold.sequence.node_count())))
+  start = Clock.monotonic()
+  found = sequence.cross_validate(rows, folds)
+  elapsed = Clock.monotonic() - start
+
+  count = sequence.stages.size
+  for at in [0, count / 3, found.best, found.stage, count - 1] {
+    score = found.scores[at]
+    for position, fold in folds {
+      check_match(sequence, rows, fold, at, score.matches[position], score.fold_losses[position])
+    }
+
+    if score.total.to_i128() != score.fold_losses.sum() { panic("stage {at} has the wrong total") }
+  }
+
+  Console.print("{name}: {count} stages scored in {elapsed}, a sort in {sort_time}")
+  elapsed <= sort_time * sorts_to_cross_validate
+}
+
+// Huge row counts and losses make every product wide, which is the slowest case.
+fn cross_validate(fold_count: Size, size: Size, is_huge: Bool, edit rng: random.Rng) {
+  name = "{fold_count} folds of {size} nodes, with {if is_huge { "huge" } else { "small" }} numbers"
+  rows = if is_huge { Int.max_value() } else { 10 * size }
+  var folds = List<Fold>()
+  for _ in 0..=fold_count {
+    var nodes = grow(size, :balanced, :root_first, edit rng)
+    scale = if is_huge { Int.max_value() / 2 / nodes[0].loss } else { 1 }
+    for edit node in nodes { node.loss *= scale }
+    folds.push(Fold {
+      sequence: Sequence(nodes),
+      training_rows: rows - rng.below(rows / 5),
+      held_out_rows: 1 + rng.below(rows / 5),
+      held_out_losses: nodes.map(node => node.loss + rng.below(10 * size * scale)),
+    })
+  }
+
+  main_tree = folds.remove(fold_count).sequence
+  if main_tree.stages.size < size / 4 { panic("the main tree has too few stages to time") }
+  var tries = 1
+  while not run_folds(name, main_tree, rows, folds) {
+    if tries == 3 { panic("cross-validating {name} is too slow") }
+    tries += 1
+  }
+}
+
 fn main() {
   var rng = random.new(1)
   for size in sizes {
@@ -137,5 +207,10 @@ fn main() {
         }
       }
     }
+  }
+
+  for is_huge in [false, true] {
+    cross_validate(10, 100_001, is_huge, edit rng)
+    cross_validate(1000, 1001, is_huge, edit rng)
   }
 }
