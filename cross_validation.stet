@@ -59,20 +59,54 @@ pub fn Sequence.cross_validate(
   folds: [Fold],
   allowance: Allowance = Allowance { numerator: 1 },
 ) -> CrossValidation fails CrossValidationError {
+  claim never panics
+  claim terminates
+  claim succeeds
+    == (are_usable(rows, folds) and allowance.numerator >= 0 and allowance.denominator >= 1)
+  claim if fails error { error.is_true_of(rows, folds, allowance) }
+  claim if succeeds { @are_scores(result.scores, rows, folds) }
+  claim if succeeds { @is_best(result.best, rows, folds) }
+  claim if succeeds {
+    result.best <= result.stage < @stages.size
+      and result.pruning == @at(@stages[result.stage].price)
+      and result.total.value() == @total_loss(result.stage, rows, folds)
+  }
+
+  // It's within the allowance, and every stage that's within the allowance has all of its nodes.
+  claim if succeeds {
+    @is_allowed(result.stage, result.best, rows, folds, allowance)
+  }
+
+  claim if succeeds {
+    every at, stage in @stages {
+      if @is_allowed(at, result.best, rows, folds, allowance) {
+        at <= result.stage and is_within(result.pruning.roles, @roles_at(stage.price))
+      }
+    }
+  } by {
+    prunings.shrinks_as_price_rises(
+      @tree.parents,
+      @collapse_prices,
+      stage.price,
+      @stages[result.stage].price,
+    )
+  }
+
   check_folds(rows, folds)
   if allowance.denominator < 1 { fail :denominator_not_positive }
   if allowance.numerator < 0 { fail :negative_allowance }
 
   scores = @score_stages(rows, folds)
   best = last_best(scores)
-  estimate = Estimate(scores[best].fold_losses, folds.map(fold => fold.held_out_rows))
-  stage = scores.find_last_where(score => estimate.allows(score.total, allowance))
-    else panic("the best is within the allowance")
+  stage = @last_allowed(scores, best, rows, folds, allowance)
   total = scores[stage].total
   CrossValidation { scores, best, stage, pruning: @at(@stages[stage].price), total }
 }
 
 fn Sequence.score_stages(self, rows: Int, folds: [Fold]) -> List<Score> {
+  proved require are_usable(rows, folds)
+  claim @are_scores(result, rows, folds)
+
   matches = folds.map(fold => {
     matching.match_stages(@schedule, rows, fold.sequence.schedule, fold.training_rows)
   })
@@ -82,7 +116,12 @@ fn Sequence.score_stages(self, rows: Int, folds: [Fold]) -> List<Score> {
 
   var scores = List<Score>()
   for at in 0..@stages.size {
+    invariant scores.size == at
+    invariant every done, score in scores { @is_score(score, done, rows, folds) }
+
     fold_losses = List.filled_by(folds.size, fold => stage_losses[fold][matches[fold][at]])
+    prove every position, fold in folds { fold_losses[position] == @fold_loss(at, rows, fold) }
+    proof estimate_is_of_folds(self, at, rows, folds, fold_losses)
     estimate = Estimate(fold_losses, held_out_rows)
     scores.push(Score {
       matches: matches.map(stages => stages[at]),
@@ -97,6 +136,11 @@ fn Sequence.score_stages(self, rows: Int, folds: [Fold]) -> List<Score> {
 
 fn last_best(scores: [Score]) -> Size {
   require not scores.is_empty()
+  claim result < scores.size
+  claim every at, score in scores {
+    scores[result].total.value() < score.total.value()
+      or (scores[result].total.value() == score.total.value() and at <= result)
+  }
 
   var best: Size = 0
   for at, score in scores {
@@ -106,7 +150,41 @@ fn last_best(scores: [Score]) -> Size {
   best
 }
 
+fn Sequence.last_allowed(
+  self,
+  scores: [Score],
+  best: Size,
+  rows: Int,
+  folds: [Fold],
+  allowance: Allowance,
+) -> Size {
+  proved require @are_scores(scores, rows, folds) and best < scores.size
+  claim best <= result < scores.size and @is_allowed(result, best, rows, folds, allowance)
+  claim every at in result + 1..scores.size { not @is_allowed(at, best, rows, folds, allowance) }
+
+  estimate = Estimate(scores[best].fold_losses, folds.map(fold => fold.held_out_rows))
+  proof estimate_is_of_folds(self, best, rows, folds, scores[best].fold_losses)
+  prove estimate.numerator.value() == folds.size * @scatter(best, rows, folds)
+  prove estimate.denominator.value() == (folds.size - 1) * squared(all_held_out(folds))
+  for at in reverse best + 1..scores.size {
+    invariant every later in at..scores.size {
+      not @is_allowed(later, best, rows, folds, allowance)
+    }
+
+    prove scores[at].total.value() == @total_loss(at, rows, folds)
+    if estimate.allows(scores[at].total, allowance) { return at }
+  }
+
+  proof best_is_allowed(self, best, rows, folds, allowance)
+  best
+}
+
 fn check_folds(rows: Int, folds: [Fold]) fails CrossValidationError {
+  claim succeeds == are_usable(rows, folds)
+  claim if fails error {
+    every allowance: Allowance { error.is_true_of(rows, folds, allowance) }
+  }
+
   if rows < 1 { fail :no_main_rows }
   if folds.size < 2 { fail :too_few_folds }
   for at, fold in folds {
@@ -119,6 +197,121 @@ fn check_folds(rows: Int, folds: [Fold]) fails CrossValidationError {
 // The held-out loss of each of the fold's own stages.
 fn Fold.stage_losses(self) -> List<i128> {
   require @held_out_losses.size == @sequence.node_count()
+  claim result.size == @sequence.stages.size
+  claim every at, total in result { total == @sequence.stage_total(at, @held_out_losses) } by {
+    schedules.total_in_stage(
+      @sequence.schedule, @sequence.tree, @sequence.losses, @sequence.collapse_prices,
+      @held_out_losses, at,
+    )
+  }
 
   @sequence.schedule.leaf_totals(@sequence.tree, @held_out_losses)
+}
+
+// The claims above are written in these terms.
+
+pub spec fn are_usable(rows: Int, folds: [Fold]) -> Bool {
+  rows >= 1 and folds.size >= 2 and every fold in folds {
+    fold.training_rows >= 1
+      and fold.held_out_rows >= 1
+      and fold.held_out_losses.size == fold.sequence.parents().size
+  }
+}
+
+// Whether what the error says is so.
+pub spec fn CrossValidationError.is_true_of(
+  self,
+  rows: Int,
+  folds: [Fold],
+  allowance: Allowance,
+) -> Bool {
+  match self {
+    :too_few_folds => folds.size < 2
+    :no_main_rows => rows < 1
+    :no_training_rows(at) => at < folds.size and folds[at].training_rows < 1
+    :no_held_out_rows(at) => at < folds.size and folds[at].held_out_rows < 1
+    :not_one_loss_per_node(at) =>
+      at < folds.size and folds[at].held_out_losses.size != folds[at].sequence.parents().size
+    :denominator_not_positive => allowance.denominator < 1
+    :negative_allowance => allowance.numerator < 0 and allowance.denominator >= 1
+  }
+}
+
+pub spec fn Sequence.match_in(self, at: Int, rows: Int, fold: Fold) -> Int {
+  require 0 <= at < @stages.size
+  claim 0 <= result < fold.sequence.stages.size
+
+  matching.match_of(@schedule.starts, rows, fold.sequence.schedule.starts, fold.training_rows, at)
+}
+
+// This is 0 for a fold that would be refused.
+pub spec fn Sequence.fold_loss(self, at: Int, rows: Int, fold: Fold) -> Int {
+  require 0 <= at < @stages.size
+
+  if fold.held_out_losses.size != fold.sequence.parents().size { return 0 }
+  fold.sequence.stage_total(@match_in(at, rows, fold), fold.held_out_losses)
+}
+
+pub spec fn Sequence.total_loss(self, at: Int, rows: Int, folds: [Fold]) -> Int {
+  require 0 <= at < @stages.size
+
+  folds.sum(fold => @fold_loss(at, rows, fold))
+}
+
+pub spec fn Sequence.is_score(self, score: Score, at: Int, rows: Int, folds: [Fold]) -> Bool {
+  require 0 <= at < @stages.size
+
+  score.matches.size == folds.size
+    and score.fold_losses.size == folds.size
+    and score.total.value() == @total_loss(at, rows, folds)
+    and every position, fold in folds {
+      score.matches[position] == @match_in(at, rows, fold)
+        and score.fold_losses[position] == @fold_loss(at, rows, fold)
+    }
+}
+
+pub spec fn Sequence.are_scores(self, scores: [Score], rows: Int, folds: [Fold]) -> Bool {
+  scores.size == @stages.size and every at, score in scores { @is_score(score, at, rows, folds) }
+}
+
+// Whether a stage has the least total, and is the last of those that do.
+pub spec fn Sequence.is_best(self, best: Int, rows: Int, folds: [Fold]) -> Bool {
+  0 <= best < @stages.size and every at in 0..@stages.size {
+    spec excess = @total_loss(at, rows, folds) - @total_loss(best, rows, folds)
+    excess > 0 or (excess == 0 and at <= best)
+  }
+}
+
+pub spec fn all_held_out(folds: [Fold]) -> Int { folds.sum(fold => fold.held_out_rows) }
+
+// The sum over the folds of (loss - share)², multiplied by the square of `all_held_out`.
+pub spec fn Sequence.scatter(self, at: Int, rows: Int, folds: [Fold]) -> Int {
+  require 0 <= at < @stages.size
+
+  folds.sum(
+    fold => squared(
+      @fold_loss(at, rows, fold) * all_held_out(folds)
+        - @total_loss(at, rows, folds) * fold.held_out_rows
+    )
+  )
+}
+
+// Whether a stage's total is within the allowance of the best's. With K folds, the square of the
+// best's standard error is K / (K - 1) times the sum of (loss - share)².
+pub spec fn Sequence.is_allowed(
+  self,
+  at: Int,
+  best: Int,
+  rows: Int,
+  folds: [Fold],
+  allowance: Allowance,
+) -> Bool {
+  require 0 <= at < @stages.size, 0 <= best < @stages.size
+
+  estimates.is_near(
+    @total_loss(at, rows, folds) - @total_loss(best, rows, folds),
+    allowance,
+    folds.size * @scatter(best, rows, folds),
+    (folds.size - 1) * squared(all_held_out(folds)),
+  )
 }

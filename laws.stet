@@ -74,3 +74,59 @@ pub proof fn each_stage_collapses_something_new(sequence: Sequence, earlier: Int
     sequence.schedule, sequence.tree, sequence.losses, sequence.collapse_prices, at,
   )
 }
+
+// Reordering the folds changes neither the best stage nor the choice, nor whether they're refused.
+pub proof fn order_of_folds_is_ignored(
+  sequence: Sequence,
+  rows: Int,
+  folds: [Fold],
+  reordered: [Fold],
+  allowance: Allowance,
+) {
+  require is_permutation(folds, reordered)
+  claim if sequence.cross_validate(rows, folds, allowance) returns first {
+    spec second = sequence.cross_validate(rows, reordered, allowance)
+    second.best == first.best and second.stage == first.stage
+  }
+
+  prove are_usable(rows, folds) == are_usable(rows, reordered)
+  prove every at in 0..sequence.stages.size {
+    sequence.total_loss(at, rows, folds) == sequence.total_loss(at, rows, reordered)
+      and sequence.scatter(at, rows, folds) == sequence.scatter(at, rows, reordered)
+      and all_held_out(folds) == all_held_out(reordered)
+  } by {
+    sums_ignore_order(sequence, at, rows, folds, reordered)
+  }
+}
+
+// If a stage's typical price, scaled to a fold, is a fraction, then the match is the pruning that
+// the fold's own `at` gives there.
+pub proof fn match_is_best_at_typical_price(
+  sequence: Sequence,
+  at: Int,
+  rows: Int,
+  fold: Fold,
+  price: Price,
+) {
+  require 0 <= at < sequence.stages.size - 1, rows >= 1, fold.training_rows >= 1
+
+  spec low = sequence.stages[at].price
+  spec high = sequence.stages[at + 1].price
+  spec matched = sequence.match_in(at, rows, fold)
+  claim if squared(price.numerator * rows) * (low.denominator * high.denominator)
+      == squared(price.denominator * fold.training_rows) * (low.numerator * high.numerator) {
+    fold.sequence.roles_at(price) == fold.sequence.roles_at(fold.sequence.stages[matched].price)
+  }
+
+  if squared(price.numerator * rows) * (low.denominator * high.denominator)
+      == squared(price.denominator * fold.training_rows) * (low.numerator * high.numerator) {
+    prove every start in fold.sequence.schedule.starts {
+      matching.is_reached(start, fold.training_rows, low, high, rows)
+        == not prices.is_under(price, start)
+    } by {
+      matching.reached_up_to_typical(start, price, fold.training_rows, low, high, rows)
+    }
+
+    stages_are_complete(fold.sequence, matched, price)
+  }
+}

@@ -6,13 +6,14 @@ pub module
 must not panic
 must terminate
 
-part cross_validation, laws
+part cross_validation, laws, proofs/cross_validation
 
 import big { Integer }
 import ./core/estimates { Estimate }
 import ./core/links
 import ./core/matching
 import ./core/prices
+import ./core/products { squared }
 import ./core/prunings { cost, is_pruning, is_within, leaf_total, leaves_of, roles_at }
 import ./core/savings { are_collapse_prices }
 import ./core/schedules { Schedule }
