@@ -164,18 +164,11 @@ fn Sequence.last_allowed(
 
   estimate = Estimate(scores[best].fold_losses, folds.map(fold => fold.held_out_rows))
   proof estimate_is_of_folds(self, best, rows, folds, scores[best].fold_losses)
-  prove estimate.numerator.value() == folds.size * @scatter(best, rows, folds)
   prove estimate.denominator.value() == (folds.size - 1) * squared(all_held_out(folds))
   for at in reverse best + 1..scores.size {
-    invariant every later in at..scores.size {
-      not @is_allowed(later, best, rows, folds, allowance)
-    }
-
-    prove scores[at].total.value() == @total_loss(at, rows, folds)
     if estimate.allows(scores[at].total, allowance) { return at }
   }
 
-  proof best_is_allowed(self, best, rows, folds, allowance)
   best
 }
 

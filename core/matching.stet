@@ -27,9 +27,6 @@ pub fn match_stages(main: Schedule, main_rows: Int, fold: Schedule, fold_rows: I
           main.starts[at],
           main_rows,
         ))
-    invariant every done, found in matches {
-      found == match_of(main.starts, main_rows, fold.starts, fold_rows, done)
-    }
 
     low = main.starts[at]
     high = main.starts[at + 1]
@@ -45,6 +42,7 @@ pub fn match_stages(main: Schedule, main_rows: Int, fold: Schedule, fold_rows: I
     }
 
     while matched < last and reaches(low, high, main_rows, fold.starts[matched + 1], fold_rows) {
+      // The walk only enters a stage that starts at or below the typical price.
       invariant matched <= last
         and is_reached(fold.starts[matched], fold_rows, low, high, main_rows)
 

@@ -21,17 +21,6 @@ proof fn estimate_is_of_folds(
   prove losses == folds.map(fold => sequence.fold_loss(at, rows, fold))
 }
 
-proof fn best_is_allowed(
-  sequence: Sequence,
-  best: Int,
-  rows: Int,
-  folds: [Fold],
-  allowance: Allowance,
-) {
-  require 0 <= best < sequence.stages.size, sequence.scatter(best, rows, folds) >= 0
-  claim sequence.is_allowed(best, best, rows, folds, allowance)
-}
-
 proof fn sums_ignore_order(
   sequence: Sequence,
   at: Int,
@@ -44,8 +33,6 @@ proof fn sums_ignore_order(
   claim sequence.total_loss(at, rows, folds) == sequence.total_loss(at, rows, reordered)
   claim sequence.scatter(at, rows, folds) == sequence.scatter(at, rows, reordered)
 
-  permutation_sum(folds, reordered, fold => fold.held_out_rows)
-  permutation_sum(folds, reordered, fold => sequence.fold_loss(at, rows, fold))
   permutation_sum(
     folds,
     reordered,

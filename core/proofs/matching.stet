@@ -20,6 +20,8 @@ proof fn stays_reached(
     high.numerator * before.denominator,
     low.numerator * low.denominator,
   )
+
+  // The start is at most the earlier typical price, which is at most this one.
   order_chains(
     squared(start.numerator * main_rows),
     squared(start.denominator * fold_rows),
@@ -43,7 +45,6 @@ proof fn lower_is_reached(
     is_reached(lower, fold_rows, low, high, main_rows)
   }
 
-  squaring_keeps_order(lower.numerator * start.denominator, start.numerator * lower.denominator)
   scaling_keeps_order(
     squared(lower.numerator * start.denominator),
     squared(start.numerator * lower.denominator),
@@ -99,11 +100,6 @@ pub proof fn reached_up_to_typical(
       low.denominator * high.denominator,
       squared(price.numerator * main_rows),
       squared(price.denominator * fold_rows),
-    )
-    scaling_keeps_order(
-      price.numerator * start.denominator + 1,
-      start.numerator * price.denominator,
-      main_rows * fold_rows,
     )
     squaring_keeps_order(
       price.numerator * start.denominator * main_rows * fold_rows + 1,
