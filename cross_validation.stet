@@ -92,6 +92,13 @@ pub fn Sequence.cross_validate(
     )
   }
 
+  // These follow from the claims above, but an importer's guards can only use ones this short.
+  claim if succeeds {
+    result.stage < @stages.size and result.stage < result.scores.size
+  }
+
+  claim if succeeds { result.best < result.scores.size }
+
   check_folds(rows, folds)
   if allowance.denominator < 1 { fail :denominator_not_positive }
   if allowance.numerator < 0 { fail :negative_allowance }

@@ -14,7 +14,7 @@ stet add "$package" trees/pruning
 cat > src/main.stet <<'END'
 must only panic explicitly
 
-import trees/pruning { Node, Price, Sequence }
+import trees/pruning { Allowance, Fold, Node, Price, Sequence }
 
 pub fn collapse_prices(nodes: [Node]) -> List<Price?> {
   sequence = Sequence(nodes)
@@ -43,11 +43,23 @@ pub fn make_every_call(nodes: [Node], held_out: [Int], top: i128, bottom: Int, m
   _ = sequence.stages[sequence.choose(held_out, margin).stage]
 }
 
+pub fn cross_validate(sequence: Sequence, rows: Int, folds: [Fold], allowance: Allowance) {
+  claim never panics
+  claim terminates
+
+  found = sequence.cross_validate(rows, folds, allowance)
+  _ = sequence.stages[found.stage]
+  _ = found.scores[found.stage]
+  _ = found.scores[found.best]
+}
+
 fn main() {
   nodes = [Node { parent: none, loss: 1 }]
   _ = collapse_prices(nodes)
   _ = look_up(Sequence(nodes), 0)
   make_every_call(nodes, [1], 7, 2, 0)
+  fold = Fold { sequence: Sequence(nodes), training_rows: 1, held_out_rows: 1, held_out_losses: [1] }
+  cross_validate(Sequence(nodes), 2, [fold, fold], Allowance { numerator: 1, denominator: 2 })
 }
 END
 
