@@ -1,8 +1,8 @@
 # pruning
 
-Computes the whole sequence of best prunings of any tree as the price of a leaf rises, and picks among them using separate validation losses. This is weakest-link (cost-complexity) pruning with exact fractions, for decision trees, nested clusters and adaptive partitions.
+Computes the whole sequence of best prunings of any tree as the price of a leaf rises, and picks among them using separate validation losses, or by cross-validation. This is weakest-link (cost-complexity) pruning with exact fractions, for decision trees, nested clusters and adaptive partitions.
 
-Add it to your program with `stet add PATH/TO/pruning trees/pruning`. That checks the proof that it can't panic, which may take half a minute the first time.
+Add it to your program with `stet add PATH/TO/pruning trees/pruning`. That checks the proof that it can't panic, which may take a minute the first time.
 
 Your program can say `must only panic explicitly`, and the function that calls the package can say `claim never panics`, as in test/importer.sh. But Stet 55 rejects a program that says `must not panic` and builds a sequence, since that line doesn't use the claims of a package that you've added.
 
@@ -42,11 +42,64 @@ demo/main.stet is a longer example, which prunes a decision tree.
 | `sequence.node_count()` | How many nodes the whole tree has. They're numbered from 0. |
 | `sequence.validation_losses(node_losses)` | Each stage's validation loss, from one validation loss for each node. |
 | `sequence.choose(node_losses, margin = 0)` | The smallest stage whose validation loss is at most `margin` above the best. |
+| `sequence.cross_validate(rows, folds, allowance)` | Each stage's score in the folds, and the smallest stage within `allowance` standard errors of the best. See below. |
 | `Price(numerator, denominator = 1)` | An exact price, which can't be negative. Compare two with `==` or `is_below`. |
 
 Nodes may come in any order and have any number of children, and a split may make the loss worse. A loss is any Int. It's a total and not an average, since a pruning's loss is the sum of its leaves'. A split into an only child adds no leaf, so it goes only if it gains nothing or an ancestor collapses.
 
 Building the sequence takes O(n log² n) time at worst, the calls that take a price or validation losses take O(n), and `collapse_price` takes O(1). Nothing recurses, so a tree can be of any depth. A million nodes take a second or so, and about 250 MB.
+
+## Cross-validation
+If you can't spare a validation set, grow the main tree on all your rows, and one more tree for each of two or more folds. The trees may differ in shape and size, and the row counts needn't add up.
+
+```
+import trees/pruning { Allowance, Fold, Node, Sequence }
+
+fn grow(parents: [Int?], losses: [Int]) -> Sequence {
+  Sequence(List.filled_by(parents.size, id => Node { parent: parents[id], loss: losses[id] }))
+}
+
+// Each fold's tree was grown on 60 rows, and has a loss for each node on the 30 that were held out.
+fn fold(take sequence: Sequence, held_out_losses: [Int]) -> Fold {
+  Fold { sequence, training_rows: 60, held_out_rows: 30, held_out_losses }
+}
+
+fn main() {
+  sequence = grow([none, 0, 0, 1, 1, 2, 2], [60, 20, 20, 8, 10, 7, 7])
+  folds = [
+    fold(grow([none, 0, 0, 1, 1, 2, 2], [40, 14, 13, 6, 7, 4, 5]), [22, 8, 7, 4, 5, 3, 3]),
+    fold(grow([none, 0, 0, 1, 1], [40, 14, 12, 5, 6]), [20, 9, 5, 3, 3]),
+    fold(grow([none, 0, 0], [40, 13, 14]), [21, 9, 9]),
+  ]
+
+  // The main tree was grown on 90 rows.
+  found = sequence.cross_validate(90, folds)
+  totals = found.scores.map(score => "{score.total} ± {score.standard_error.to_fixed(1)}")
+  Console.print(totals.join(", "))                  // 44 ± 6.1, 43 ± 6.1, 47 ± 3.6, 63 ± 1.7
+  Console.print("{found.scores[2].matches}")        // [2, 1, 0]
+  Console.print("{found.scores[2].fold_losses}")    // [15, 14, 18]
+  Console.print("{found.best} and {found.stage}")   // 1 and 2
+  Console.print("{found.pruning.leaves}")           // [1, 2]
+
+  half = sequence.cross_validate(90, folds, Allowance { numerator: 1, denominator: 2 })
+  Console.print("{half.pruning.leaves}")            // [1, 5, 6]
+}
+```
+
+`scores` is the table, with a line for each stage of the main tree:
+
+| Field | What it holds |
+|-|-|
+| `matches` | The stage's match in each fold, in your order. That's the fold's best stage at the typical price √(this stage's price × the next one's), times the fold's training rows over the main tree's. On a boundary it's the smaller tree. The last stage matches each fold's last. |
+| `fold_losses` | For each fold, the sum of the held-out losses over the match's leaves. |
+| `total` | The sum of those. It's a `big.Integer`, since there's no limit on the folds. It prints as a number, and has `to_int()` and `to_float()`. |
+| `standard_error` | The total's standard error, as an approximate F64. With K folds, its square is K/(K−1) times the sum of (loss − share)², where the folds share the total by their held-out rows. |
+
+`best` is the smallest of the stages with the least total. The choice, `stage`, is the smallest whose total is above the best's by at most `allowance` of the best's standard errors, or by one if you give no allowance. `pruning` and `total` are the choice's.
+
+The call fails with a `CrossValidationError` for fewer than two folds, a row count below 1, a fold without one held-out loss for each node, or an allowance that's negative or has a denominator below 1. If a fold is at fault, the error has its position, from 0.
+
+It takes time in proportion to the nodes of all the trees, plus the main tree's stages times the folds. Ten folds of 100,000 nodes take under a second, and so do 1,000 folds of 1,000 nodes for a main tree of that size.
 
 ## What's proved
 For every list of nodes, every price and every call:
@@ -58,15 +111,22 @@ For every list of nodes, every price and every call:
 - The stages start at 0 and rise, and the pruning changes at their prices and nowhere else. Each stage's loss, leaf count and validation loss are those of its pruning.
 - A stage's `collapsed` has, in increasing order, just those of its leaves that were split in the stage before, or for the first stage, in the whole tree. No node is in two of those lists, and only the first can be empty.
 - `choose` returns a stage that's within the margin of the best validation loss, and every other stage within the margin has all of its nodes. It fails only for a negative margin or the wrong number of losses, and its error says which.
+- `cross_validate` gives each stage the matches, fold losses and total that are described above, with no rounding. Where a scaled typical price is a fraction, the match is the pruning that the fold's own `at` gives there.
+- Its `best` is the last stage with the least total. Its choice is within the allowance, by the exact standard error, and every other stage within the allowance has all of its nodes. The `pruning` and `total` are those of the choice.
+- Reordering the folds changes neither `best` nor the choice.
+- `cross_validate` fails just for the reasons above, and what its error says is true, of the fold that it names if it names one.
 
 Every call is also proved to end, even if the parents form a cycle, and never to panic, so no losses are large enough to overflow a sum. Running out of memory isn't covered. The one exception is `collapse_price`, which panics if its node is negative or isn't below `node_count()`.
 
 Of its speed, just one part is proved: joining two branches' heaps makes one push for each item of the smaller, which is what keeps a deep tree from taking quadratic time.
 
-The claims are in pruning.stet, laws.stet and core/prices.stet, and the terms that they use are defined there and in core/prunings.stet and core/trees.stet.
+The claims are in pruning.stet, cross_validation.stet, laws.stet and core/prices.stet, and the terms that they use are defined there and in core/prunings.stet, core/trees.stet, core/matching.stet and core/estimates.stet.
 
 ## What's only tested
 - The stages are those of collapsing the weakest link again and again, where the package finds them in one pass.
 - The text of a price, and of each error.
-- The defaults: a margin of 0, and a denominator of 1.
-- The time that a call takes. test/large.stet builds trees of up to a million nodes in six shapes, each numbered both ways, and fails if a build takes longer than 300 sorts of as many numbers, or if a `choose`, or asking for every node's `collapse_price`, takes longer than 30. That catches quadratic time in those shapes, but not another factor of log n.
+- The defaults: a margin of 0, a denominator of 1, and an allowance of 1.
+- The approximate `standard_error`, which no match or choice uses.
+- Which error `cross_validate` gives if several are true.
+- The time that a call takes. test/large.stet builds trees of up to a million nodes in six shapes, each numbered both ways, and fails if a build takes longer than 300 sorts of as many numbers, or if a `choose`, or asking for every node's `collapse_price`, takes longer than 30. That catches quadratic time in those shapes, but not another factor of log n. It also cross-validates balanced trees at both of the sizes above, with small numbers and with huge ones, and fails if that takes longer than 300 sorts of as many numbers as the folds have nodes.
+- The examples on this page, which test/importer.sh runs.

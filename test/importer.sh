@@ -1,6 +1,7 @@
 #!/bin/sh
 # Adds the package to a new program, as a user would, and proves that program's guards. Code inside
 # the package can't stand in for it, since the prover knows more there than it tells an importer.
+# Then it runs README.md's examples there.
 set -eu
 
 package=$PWD
@@ -64,3 +65,13 @@ fn main() {
 END
 
 stet prove
+
+# Each of README.md's examples has to print what the comments beside its prints say.
+for example in 1 2; do
+  awk -v wanted="$example" '/^```/ { fences++; next } fences == 2 * wanted - 1' \
+    "$package/README.md" > src/main.stet
+  sed -n 's|.*Console\.print.*  // ||p' src/main.stet > "$scratch/expected"
+  test -s "$scratch/expected"
+  stet run > "$scratch/printed"
+  diff "$scratch/expected" "$scratch/printed"
+done

@@ -171,6 +171,13 @@ test "one fault is enough, and the first fold that has one is named" {
   expect sequence.cross_validate(90, folds) fails :not_one_loss_per_node(1)
 }
 
+test "of several faults, the one in the earliest argument is given" {
+  sequence = Sequence(seven_nodes())
+  negative = Allowance { numerator: -1 }
+  expect sequence.cross_validate(0, [], negative) fails :no_main_rows
+  expect sequence.cross_validate(90, [], negative) fails :too_few_folds
+}
+
 fn message(error: CrossValidationError) -> Text { "{error}" }
 
 test message {
