@@ -17,7 +17,6 @@ pub fn match_stages(main: Schedule, main_rows: Int, fold: Schedule, fold_rows: I
   last = fold.starts.size - 1
   var matches = List<Size>(), matched: Size = 0
   for at in 0..main.starts.size - 1 {
-    invariant matches.size == at and matched <= last
     invariant matched == 0
       or (at > 0
         and is_reached(

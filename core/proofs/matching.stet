@@ -15,12 +15,6 @@ proof fn stays_reached(
     is_reached(start, fold_rows, low, high, main_rows)
   }
 
-  scaling_keeps_order(
-    before.numerator * high.denominator,
-    high.numerator * before.denominator,
-    low.numerator * low.denominator,
-  )
-
   // The start is at most the earlier typical price, which is at most this one.
   order_chains(
     squared(start.numerator * main_rows),
