@@ -99,7 +99,7 @@ fn main() {
 
 The call fails with a `CrossValidationError` for fewer than two folds, a row count below 1, a fold without one held-out loss for each node, or an allowance that's negative or has a denominator below 1. If a fold is at fault, the error has its position, from 0.
 
-It takes time in proportion to the nodes of all the trees, plus the main tree's stages times the folds. Ten folds of 100,000 nodes take under a second, and so do 1,000 folds of 1,000 nodes for a main tree of that size.
+It takes time in proportion to the nodes of all the trees, plus the main tree's stages times the folds. Ten folds of 100,000 nodes take a second or two at most, and so do 1,000 folds of 1,000 nodes for a main tree of that size.
 
 ## What's proved
 For every list of nodes, every price and every call:
