@@ -1,7 +1,7 @@
 # Notes
 
 ## Open questions
-None.
+- **What is a share of a root's loss that's 0 or negative?** The ticket doesn't say, and a loss may be either. If it's negative, a share above 0 would be a negative price, so it's refused. If it's 0, every share is price 0, and gets the first stage. Either way, no share gets a later stage, so asking for the stages' shares fails, unless there's only one stage, whose share is 0. Using the size of a negative loss would give every stage a share, but the price would no longer be the share times the root's loss.
 
 ## Rules that must always hold
 1. At any price, no pruning of my tree costs less than the one that I get, where cost is the leaves' loss plus the price for each leaf.
@@ -11,11 +11,13 @@ None.
 5. The sequence has every best pruning once, with the price at which it starts and its true loss, its number of leaves and the nodes that collapse there.
 6. Validation gives me the smallest pruning of the sequence that's within my margin of the best validation loss.
 7. Every tree is accepted, whatever its shape, depth or numbering, and anything that isn't a tree is refused, for a true reason.
-8. No tree, loss, price or margin makes a call panic or run forever, and no shape of tree makes it take quadratic time.
+8. No tree, loss, price, share or margin makes a call panic or run forever, and no shape of tree makes it take quadratic time.
 9. If a call requires something of me, I can test it first, and prove it from my own program.
 10. In cross-validation, rounding never decides a match or a choice, however large the losses, rows or prices are.
 11. Cross-validation gives me the smallest stage within my allowance, and reordering the folds never changes which.
 12. No input makes cross-validation panic or run forever.
+13. The pruning that I get for a share is the best one at that share of the root's loss.
+14. Giving back a stage's share gets me that stage's pruning.
 
 ## Other rules
 - A loss may be negative, as a log-likelihood can be.
@@ -28,3 +30,6 @@ None.
 - The best stage is the smallest of those with the least total. The allowance is counted in that stage's standard errors, and is 1 unless I say. A total that's exactly that far above is within it, and stages between the best and the choice may be outside it.
 - Cross-validation refuses fewer than two folds, a row count below 1, a fold without one held-out loss for each node, and an allowance that's negative or has a denominator below 1. The folds' row counts needn't add up.
 - If cross-validation has several reasons to refuse, it gives the first, in the order of its arguments. An allowance of -1/-2 is refused for its denominator.
+- The root's loss is the one that I gave for the root node, even if the sequence ends below the root.
+- A share is a fraction that's 0 or more, and may be above 1. It prints as a price does, in lowest terms. Exactly on a boundary, it gets the smaller tree.
+- A share is refused if it's negative or its denominator is below 1. A share of -1/-2 is refused for its denominator.
