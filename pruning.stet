@@ -17,6 +17,7 @@ import ./core/products { squared }
 import ./core/prunings { cost, is_pruning, is_within, leaf_total, leaves_of, roles_at }
 import ./core/savings { are_collapse_prices }
 import ./core/schedules { Schedule }
+import ./core/shares
 import ./core/trees { Tree, is_tree, max_total }
 
 pub type Allowance = estimates.Allowance
@@ -24,6 +25,8 @@ pub type Price = prices.Price
 pub type PriceError = prices.PriceError
 pub type Pruning = prunings.Pruning
 pub type Role = prunings.Role
+pub type Share = shares.Share
+pub type ShareError = shares.ShareError
 pub type TreeError = trees.TreeError
 
 // A node is known by its position in the list of nodes, which may be in any order.

@@ -1,0 +1,54 @@
+// Prices as shares of the root's loss, which those who prune decision trees call the complexity
+// parameter.
+
+// It's kept in lowest terms, so `==` compares values. The denominator is wider than a price's,
+// because a stage's share has its price's denominator times the root's loss.
+pub type Share { pub readonly numerator: i128, pub readonly denominator: i128 }
+  where numerator >= 0 and denominator > 0
+
+pub Share is Equal
+
+pub Share is Shown {
+  fn text(self) -> Text {
+    if @denominator == 1 { "{@numerator}" } else { "{@numerator}/{@denominator}" }
+  }
+}
+
+pub type ShareError = negative_share | denominator_not_positive
+
+pub ShareError is Shown {
+  fn text(self) -> Text {
+    match self {
+      :negative_share => "a share can't be negative"
+      :denominator_not_positive => "a share's denominator has to be positive"
+    }
+  }
+}
+
+// `Share(1, 100)` is a hundredth of the root's loss for each leaf.
+pub fn Share.new(numerator: i128, denominator: i128 = 1) -> Share fails ShareError {
+  if denominator <= 0 { fail :denominator_not_positive }
+  if numerator < 0 { fail :negative_share }
+  in_lowest_terms(numerator, denominator)
+}
+
+fn in_lowest_terms(numerator: i128, denominator: i128) -> Share {
+  require numerator >= 0, denominator > 0
+
+  divisor = wide_gcd(numerator, denominator)
+  Share { numerator: numerator / divisor, denominator: denominator / divisor }
+}
+
+// An i128 has no `gcd`.
+fn wide_gcd(a: i128, b: i128) -> i128 {
+  require a >= 0, b > 0
+
+  var divisor = b, rest = a % b
+  while rest > 0 {
+    decreases rest
+
+    (divisor, rest) = (rest, divisor % rest)
+  }
+
+  divisor
+}
