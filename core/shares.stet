@@ -1,6 +1,9 @@
 // Prices as shares of the root's loss, which those who prune decision trees call the complexity
 // parameter.
 
+import ./prices { Price }
+import ./products { wide_product }
+
 // It's kept in lowest terms, so `==` compares values. The denominator is wider than a price's,
 // because a stage's share has its price's denominator times the root's loss.
 pub type Share { pub readonly numerator: i128, pub readonly denominator: i128 }
@@ -30,6 +33,13 @@ pub fn Share.new(numerator: i128, denominator: i128 = 1) -> Share fails ShareErr
   if denominator <= 0 { fail :denominator_not_positive }
   if numerator < 0 { fail :negative_share }
   in_lowest_terms(numerator, denominator)
+}
+
+// Whether this share of a loss is at least `price`.
+pub fn Share.reaches(self, price: Price, loss: Int) -> Bool {
+  wide_product(@numerator, i128(loss) * price.denominator)
+      .compare(wide_product(price.numerator, @denominator))
+    >= 0
 }
 
 fn in_lowest_terms(numerator: i128, denominator: i128) -> Share {

@@ -1,5 +1,6 @@
-import pruning { Node, Price, Pruning, Role, Sequence }
+import pruning { Node, Price, Pruning, Sequence }
 import random
+import ./exhaustive { every_pruning }
 import ./samples { Losses, random_tree, seven_nodes, tree_of }
 
 test "a branch goes at exactly its price" {
@@ -31,33 +32,6 @@ test "nodes that aren't a tree are refused" {
   expect Sequence(tree_of([1, 0], [1, 1])) fails :cycle_above(0)
 }
 
-// Lists every pruning of the branch at `id`, each as its leaves.
-fn all_prunings(nodes: [Node], id: Int) -> List<List<Int>> {
-  var splits: List<List<Int>> = [[]]
-  for child, node in nodes {
-    if node.parent != id { continue }
-    below = all_prunings(nodes, child)
-    splits = splits.flat_map(left => below.map(right => left + right))
-  }
-
-  splits.filter(leaves => not leaves.is_empty()) + [[id]]
-}
-
-fn with_leaves(nodes: [Node], leaves: [Int]) -> Pruning {
-  var roles = List.filled(nodes.size, Role.removed)
-  for leaf in leaves {
-    roles[leaf] = :leaf
-    var above = nodes[leaf].parent
-    while above is some(id) {
-      roles[id] = :split
-      above = nodes[id].parent
-    }
-  }
-
-  loss = leaves.sum(id => i128(nodes[id].loss))
-  Pruning { roles, leaves: leaves.sorted().map(id => Size(id)), loss }
-}
-
 // Each collapse price, a little less and a little more, in increasing order.
 fn prices_to_try(sequence: Sequence, size: Size) -> List<Price> {
   var prices: List<Price> = [Price(0), Price(1 << 62)]
@@ -78,8 +52,7 @@ fn prices_to_try(sequence: Sequence, size: Size) -> List<Price> {
 test "of all the prunings, it's the smallest of the cheapest" (seed: Int, kind: Losses) {
   var rng = random.new(seed)
   nodes = random_tree(edit rng, 14, kind)
-  root = nodes.find_where(node => node.parent is none) else panic("a tree has a root")
-  rivals = all_prunings(nodes, root).map(leaves => with_leaves(nodes, leaves))
+  rivals = every_pruning(nodes)
 
   sequence = Sequence(nodes)
   for price in prices_to_try(sequence, nodes.size) {

@@ -1,0 +1,130 @@
+import big { Integer }
+import pruning { Node, Price, Pruning, RootLossError, Sequence, Share }
+import random
+import ./exhaustive { every_pruning }
+import ./samples { Losses, random_tree, seven_nodes, tree_of }
+
+fn leaves_and_loss(sequence: Sequence, share: Share) -> (List<Size>, i128) {
+  pruning = sequence.at_share(share)
+  (pruning.leaves, pruning.loss)
+}
+
+test "a share between stages gets the pruning at its price" {
+  sequence = Sequence(seven_nodes())
+  expect leaves_and_loss(sequence, Share(1, 100)) == ([3, 4, 5, 6], 32)
+  expect leaves_and_loss(sequence, Share(1, 20)) == ([1, 5, 6], 34)
+  expect leaves_and_loss(sequence, Share(5, 2)) == ([0], 60)
+  expect sequence.at_share(Share(1, 20)) == sequence.at(Price(3))
+}
+
+test "a share on a boundary gets the smaller tree" {
+  sequence = Sequence(seven_nodes())
+  expect leaves_and_loss(sequence, Share(10, 100)) == ([1, 2], 40)
+  expect sequence.at_share(Share(99, 1000)).leaves == [1, 5, 6]
+}
+
+test "shares don't change with the units of loss" {
+  sequence = Sequence(seven_nodes().map(node => Node { ..node, loss: node.loss * 1000 }))
+  expect leaves_and_loss(sequence, Share(1, 20)) == ([1, 5, 6], 34_000)
+}
+
+test "the root may come last" {
+  sequence = Sequence(tree_of([3, 3, 3, none], [3, 4, 6, 20]))
+  expect sequence.at_share(Share(17, 100)).leaves == [0, 1, 2]
+  expect sequence.at_share(Share(7, 40)).leaves == [3]
+}
+
+test "a share is of the root's loss, even if the sequence ends at its only child" {
+  sequence = Sequence(tree_of([none, 0, 1, 1], [20, 12, 4, 2]))
+  expect sequence.at_share(Share(1, 4)).leaves == [2, 3]
+  expect leaves_and_loss(sequence, each(Share(3, 10), Share(1))) == ([1], 12)
+}
+
+test "a lone root is its own pruning" {
+  sequence = Sequence(tree_of([none], [5]))
+  expect sequence.at_share(Share(1, 2)).leaves == [0]
+}
+
+test "a negative share, or a denominator below 1, is refused" {
+  expect Share(-1, 100) fails :negative_share
+  expect Share(1, 0) fails :denominator_not_positive
+}
+
+test "a share's price needn't fit in a Price" {
+  sequence = Sequence(seven_nodes())
+  most = i128.max_value()
+  expect sequence.at_share(Share(most)).leaves == [0]
+  expect sequence.at_share(Share(1, most)).leaves == [3, 4, 5, 6]
+
+  // These are a hair below and above 1/10.
+  expect sequence.at_share(Share(most / 10, most)).leaves == [1, 5, 6]
+  expect sequence.at_share(Share(most / 10 + 1, most)).leaves == [1, 2]
+}
+
+test "every share of a root's loss of 0 is price 0" {
+  sequence = Sequence(tree_of([none, 0, 0], [0, -1, -2]))
+  expect sequence.at_share(Share(each(0, 1, 1000))).leaves == [1, 2]
+}
+
+test "only a share of 0 is a price if the root's loss is negative" {
+  sequence = Sequence(tree_of([none, 0, 0], [-10, -6, -7]))
+  expect sequence.at_share(Share(0)).leaves == [1, 2]
+  expect sequence.at_share(Share(1, 100)) fails :negative_root_loss
+  expect "{RootLossError.negative_root_loss}"
+    == "the root's loss is negative, so no share of it is a price above 0"
+}
+
+fn root_loss_of(nodes: [Node]) -> Int {
+  root = nodes.first_where(node => node.parent is none) else panic("a tree has a root")
+  root.loss
+}
+
+// The ends of the range, and the share of each stage's price, with a little less and a little more.
+fn shares_to_try(sequence: Sequence, root_loss: Int) -> List<Share> {
+  var tried: List<Share> = [Share(0), Share(1, i128.max_value()), Share(i128.max_value())]
+  if root_loss <= 0 { return tried }
+  for stage in sequence.stages[1..] {
+    for nudge in [-1, 0, 1] {
+      tried.push(
+        Share(
+          (stage.price.numerator << 50) + nudge,
+          (i128(stage.price.denominator) * root_loss) << 50,
+        )
+      )
+    }
+  }
+
+  tried
+}
+
+// This is multiplied by the share's denominator.
+fn cost_of(pruning: Pruning, share: Share, root_loss: Int) -> Integer {
+  price = Integer.from_i128(share.numerator).mul_int(root_loss)
+  Integer.from_i128(pruning.loss)
+    .mul(Integer.from_i128(share.denominator))
+    .add(price.mul_int(pruning.leaves.size))
+}
+
+fn kept_nodes(pruning: Pruning) -> Int { pruning.roles.count(role => role is not :removed) }
+
+test "of all the prunings, it's the smallest of the cheapest" (seed: Int, kind: Losses) {
+  var rng = random.new(seed)
+  nodes = random_tree(edit rng, 14, kind)
+  root_loss = root_loss_of(nodes)
+  rivals = every_pruning(nodes)
+
+  sequence = Sequence(nodes)
+  for share in shares_to_try(sequence, root_loss) {
+    if share.numerator > 0 and root_loss < 0 {
+      expect sequence.at_share(share) fails :negative_root_loss
+      continue
+    }
+
+    found = sequence.at_share(share)
+    expect rivals.has(found)
+    for rival in rivals.filter(rival => rival != found) {
+      order = cost_of(found, share, root_loss).compare(cost_of(rival, share, root_loss))
+      expect order < 0 or (order == 0 and kept_nodes(found) < kept_nodes(rival))
+    }
+  }
+}
