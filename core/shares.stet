@@ -35,6 +35,15 @@ pub fn Share.new(numerator: i128, denominator: i128 = 1) -> Share fails ShareErr
   in_lowest_terms(numerator, denominator)
 }
 
+pub fn Share.zero() -> Share { Share { numerator: 0, denominator: 1 } }
+
+// The share of a loss that a price is.
+pub fn share_of(price: Price, loss: Int) -> Share {
+  require loss > 0
+
+  in_lowest_terms(price.numerator, i128(loss) * price.denominator)
+}
+
 // Whether this share of a loss is at least `price`.
 pub fn Share.reaches(self, price: Price, loss: Int) -> Bool {
   wide_product(@numerator, i128(loss) * price.denominator)

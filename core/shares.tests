@@ -1,5 +1,6 @@
 test "a share is kept in lowest terms, and prints as a price does" {
   expect Share(10, 100) == Share(1, 10)
+  expect Share(0, 7) == Share.zero()
   expect "{Share(0, 7)} {Share(2, 60)} {Share(10, 4)} {Share(8, 2)} {Share(3)}" == "0 1/30 5/2 4 3"
 }
 

@@ -9,6 +9,14 @@ fn leaves_and_loss(sequence: Sequence, share: Share) -> (List<Size>, i128) {
   (pruning.leaves, pruning.loss)
 }
 
+test "each stage has its share, which gets its pruning back" {
+  sequence = Sequence(seven_nodes())
+  shares = sequence.stage_shares()
+  expect "{shares}" == "[0, 1/30, 1/10, 1/3]"
+  expect shares.map(share => sequence.at_share(share).leaves)
+    == [[3, 4, 5, 6], [1, 5, 6], [1, 2], [0]]
+}
+
 test "a share between stages gets the pruning at its price" {
   sequence = Sequence(seven_nodes())
   expect leaves_and_loss(sequence, Share(1, 100)) == ([3, 4, 5, 6], 32)
@@ -25,23 +33,27 @@ test "a share on a boundary gets the smaller tree" {
 
 test "shares don't change with the units of loss" {
   sequence = Sequence(seven_nodes().map(node => Node { ..node, loss: node.loss * 1000 }))
+  expect "{sequence.stage_shares()}" == "[0, 1/30, 1/10, 1/3]"
   expect leaves_and_loss(sequence, Share(1, 20)) == ([1, 5, 6], 34_000)
 }
 
 test "the root may come last" {
   sequence = Sequence(tree_of([3, 3, 3, none], [3, 4, 6, 20]))
+  expect "{sequence.stage_shares()}" == "[0, 7/40]"
   expect sequence.at_share(Share(17, 100)).leaves == [0, 1, 2]
   expect sequence.at_share(Share(7, 40)).leaves == [3]
 }
 
 test "a share is of the root's loss, even if the sequence ends at its only child" {
   sequence = Sequence(tree_of([none, 0, 1, 1], [20, 12, 4, 2]))
+  expect "{sequence.stage_shares()}" == "[0, 3/10]"
   expect sequence.at_share(Share(1, 4)).leaves == [2, 3]
   expect leaves_and_loss(sequence, each(Share(3, 10), Share(1))) == ([1], 12)
 }
 
 test "a lone root is its own pruning" {
   sequence = Sequence(tree_of([none], [5]))
+  expect "{sequence.stage_shares()}" == "[0]"
   expect sequence.at_share(Share(1, 2)).leaves == [0]
 }
 
@@ -61,6 +73,14 @@ test "a share's price needn't fit in a Price" {
   expect sequence.at_share(Share(most / 10 + 1, most)).leaves == [1, 2]
 }
 
+test "a stage's share may have a denominator that's too large for an Int" {
+  most = Int.max_value()
+  sequence = Sequence(tree_of([none, 0, 0, 0], [most, most - 1, 0, 0]))
+  shares = sequence.stage_shares()
+  expect "{shares}" == "[0, 1/18446744073709551614]"
+  expect shares.map(share => sequence.at_share(share).leaves) == [[1, 2, 3], [0]]
+}
+
 test "every share of a root's loss of 0 is price 0" {
   sequence = Sequence(tree_of([none, 0, 0], [0, -1, -2]))
   expect sequence.at_share(Share(each(0, 1, 1000))).leaves == [1, 2]
@@ -72,6 +92,19 @@ test "only a share of 0 is a price if the root's loss is negative" {
   expect sequence.at_share(Share(1, 100)) fails :negative_root_loss
   expect "{RootLossError.negative_root_loss}"
     == "the root's loss is negative, so no share of it is a price above 0"
+}
+
+test "a later stage has no share unless the root's loss is positive" {
+  expect Sequence(tree_of([none, 0, 0], [-10, -6, -7])).stage_shares() fails :negative_root_loss
+  expect Sequence(tree_of([none, 0, 0], [0, -1, -2])).stage_shares() fails :zero_root_loss
+  expect "{RootLossError.zero_root_loss}"
+    == "the root's loss is 0, so no share of it is a price above 0"
+}
+
+test "an only stage has share 0, whatever the root's loss is" {
+  sequence = Sequence(tree_of([none, 0, 0], [each(0, -5), 0, 0]))
+  expect sequence.stage_shares() == [Share(0)]
+  expect sequence.at_share(Share(0)).leaves == [0]
 }
 
 fn root_loss_of(nodes: [Node]) -> Int {
@@ -126,5 +159,33 @@ test "of all the prunings, it's the smallest of the cheapest" (seed: Int, kind: 
       order = cost_of(found, share, root_loss).compare(cost_of(rival, share, root_loss))
       expect order < 0 or (order == 0 and kept_nodes(found) < kept_nodes(rival))
     }
+  }
+}
+
+test "a stage's share is its price over the root's loss, and gets its pruning back" (
+  seed: Int,
+  kind: Losses,
+) {
+  var rng = random.new(seed)
+  nodes = random_tree(edit rng, 60, kind)
+  root_loss = root_loss_of(nodes)
+  sequence = Sequence(nodes)
+  if root_loss <= 0 and sequence.stages.size > 1 {
+    if root_loss < 0 {
+      expect sequence.stage_shares() fails :negative_root_loss
+    } else {
+      expect sequence.stage_shares() fails :zero_root_loss
+    }
+
+    return
+  }
+
+  shares = sequence.stage_shares()
+  expect shares.size == sequence.stages.size
+  for at, stage in sequence.stages {
+    price = Integer.from_i128(shares[at].numerator).mul_int(root_loss)
+    expect price.mul_int(stage.price.denominator)
+      == Integer.from_i128(stage.price.numerator).mul(Integer.from_i128(shares[at].denominator))
+    expect sequence.at_share(shares[at]) == sequence.at(stage.price)
   }
 }
