@@ -91,11 +91,25 @@ fn looks_up_all_within(sequence: Sequence, limit: Duration) -> Bool {
   true
 }
 
+// Returns how long it takes to list the stages' shares, and to give one of them back.
+fn time_shares(sequence: Sequence) -> Duration {
+  at = sequence.stages.size / 3
+  start = Clock.monotonic()
+  pruning = sequence.at_share(sequence.stage_shares()[at])
+  elapsed = Clock.monotonic() - start
+  if pruning != sequence.at(sequence.stages[at].price) {
+    panic("the share of stage {at} doesn't get its pruning")
+  }
+
+  elapsed
+}
+
 // These are several times what the slowest shape takes. A build that merges its heaps the wrong way
 // round takes over 3,000 sorts at the first size.
 const sorts_to_build = 300
 const sorts_to_choose = 30
 const sorts_to_look_up = 30
+const sorts_for_shares = 30
 const sorts_to_cross_validate = 300
 
 // Checks the answers for one tree, and returns whether they came in time.
@@ -106,6 +120,7 @@ fn run(name: Str, nodes: [Node], held_out: [Int]) -> Bool {
   build_time = Clock.monotonic() - start
   choice = sequence.choose(held_out, 1000)
   choose_time = Clock.monotonic() - start - build_time
+  share_time = time_shares(sequence)
 
   count = sequence.stages.size
   for at in [0, count / 3, choice.stage, count - 1] { check(sequence, at) }
@@ -115,10 +130,12 @@ fn run(name: Str, nodes: [Node], held_out: [Int]) -> Bool {
   }
 
   Console.print(
-    "{name}: {count} stages in {build_time}, a choice in {choose_time}, a sort in {sort_time}"
+    "{name}: {count} stages in {build_time}, a choice in {choose_time}, "
+      + "shares in {share_time}, a sort in {sort_time}"
   )
   build_time <= sort_time * sorts_to_build
     and choose_time <= sort_time * sorts_to_choose
+    and share_time <= sort_time * sorts_for_shares
     and looks_up_all_within(sequence, sort_time * sorts_to_look_up)
 }
 
