@@ -77,7 +77,7 @@ pub fn is_less(a: i128, b: Int, c: i128, d: Int) -> Bool {
 }
 
 // Whether no number above 1 divides both a and b, where b is positive.
-spec fn are_coprime(a: Int, b: Int) -> Bool {
+pub spec fn are_coprime(a: Int, b: Int) -> Bool {
   every divisor in 2..=b { a % divisor != 0 or b % divisor != 0 }
 }
 

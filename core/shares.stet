@@ -1,13 +1,14 @@
 // Prices as shares of the root's loss, which those who prune decision trees call the complexity
 // parameter.
 
-import ./prices { Price }
+import ./prices { Price, are_coprime }
 import ./products { wide_product }
 
 // It's kept in lowest terms, so `==` compares values. The denominator is wider than a price's,
 // because a stage's share has its price's denominator times the root's loss.
 pub type Share { pub readonly numerator: i128, pub readonly denominator: i128 }
   where numerator >= 0 and denominator > 0
+  claim are_coprime(@numerator, @denominator)
 
 pub Share is Equal
 
@@ -30,6 +31,18 @@ pub ShareError is Shown {
 
 // `Share(1, 100)` is a hundredth of the root's loss for each leaf.
 pub fn Share.new(numerator: i128, denominator: i128 = 1) -> Share fails ShareError {
+  claim fails == (numerator < 0 or denominator < 1)
+  claim if fails error {
+    match error {
+      :negative_share => numerator < 0 and denominator >= 1
+      :denominator_not_positive => denominator < 1
+    }
+  }
+
+  claim if succeeds {
+    result.numerator * denominator == numerator * result.denominator
+  }
+
   if denominator <= 0 { fail :denominator_not_positive }
   if numerator < 0 { fail :negative_share }
   in_lowest_terms(numerator, denominator)
@@ -53,21 +66,50 @@ pub fn Share.reaches(self, price: Price, loss: Int) -> Bool {
 
 fn in_lowest_terms(numerator: i128, denominator: i128) -> Share {
   require numerator >= 0, denominator > 0
+  claim result.numerator * denominator == numerator * result.denominator
 
   divisor = wide_gcd(numerator, denominator)
+  proof prices.dividing_leaves_coprime(numerator, denominator, divisor)
   Share { numerator: numerator / divisor, denominator: denominator / divisor }
 }
 
 // An i128 has no `gcd`.
 fn wide_gcd(a: i128, b: i128) -> i128 {
   require a >= 0, b > 0
+  claim result > 0
+  claim every d: i128 {
+    if d > 0 { (result % d == 0) == (b % d == 0 and a % b % d == 0) }
+  }
 
   var divisor = b, rest = a % b
   while rest > 0 {
+    invariant divisor > 0 and rest >= 0
+    invariant every d: i128 {
+      if d > 0 {
+        (divisor % d == 0 and rest % d == 0) == (b % d == 0 and a % b % d == 0)
+      }
+    }
+
     decreases rest
+
+    prove every d: i128 {
+      if d > 0 and rest % d == 0 { (divisor % d == 0) == (divisor % rest % d == 0) }
+    } by {
+      prices.divides_remainder(divisor, rest, d)
+    }
 
     (divisor, rest) = (rest, divisor % rest)
   }
 
   divisor
+}
+
+// Two shares are `==` just if they're the same fraction.
+pub proof fn equal_values_are_equal(a: Share, b: Share) {
+  claim (a == b) == (a.numerator * b.denominator == b.numerator * a.denominator)
+
+  if a.numerator * b.denominator == b.numerator * a.denominator {
+    prices.lowest_terms_are_least(a.numerator, a.denominator, b.numerator, b.denominator)
+    prices.lowest_terms_are_least(b.numerator, b.denominator, a.numerator, a.denominator)
+  }
 }
