@@ -6,7 +6,7 @@ pub module
 must not panic
 must terminate
 
-part by_share, cross_validation, laws, proofs/cross_validation
+part by_share, cross_validation, laws, proofs/by_share, proofs/cross_validation
 
 import big { Integer }
 import ./core/estimates { Estimate }

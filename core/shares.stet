@@ -59,9 +59,15 @@ pub fn share_of(price: Price, loss: Int) -> Share {
 
 // Whether this share of a loss is at least `price`.
 pub fn Share.reaches(self, price: Price, loss: Int) -> Bool {
+  claim result == @is_at_least(price, loss)
+
   wide_product(@numerator, i128(loss) * price.denominator)
       .compare(wide_product(price.numerator, @denominator))
     >= 0
+}
+
+pub spec fn Share.is_at_least(self, price: Price, loss: Int) -> Bool {
+  price.numerator * @denominator <= @numerator * loss * price.denominator
 }
 
 fn in_lowest_terms(numerator: i128, denominator: i128) -> Share {

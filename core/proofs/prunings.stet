@@ -190,3 +190,24 @@ pub proof fn ones_count_leaves(roles: [Role], ones: [Int]) {
   require ones.size == roles.size, every one in ones { one == 1 }
   claim leaf_total(roles, ones) == leaves_of(roles).size
 }
+
+// A pruning that keeps every node of another has at least as many leaves.
+pub proof fn within_has_fewer_leaves(tree: Tree, smaller: [Role], larger: [Role]) {
+  require is_pruning(smaller, tree.parents), is_pruning(larger, tree.parents)
+  require is_within(smaller, larger)
+  claim leaves_of(smaller).size <= leaves_of(larger).size
+
+  spec ones = range_list(0, smaller.size).map(_ => 1)
+  ones_count_leaves(smaller, ones)
+  ones_count_leaves(larger, ones)
+  leaf_total_telescopes(tree, smaller, ones)
+  leaf_total_telescopes(tree, larger, ones)
+  prove every id in 0..smaller.size { smaller[id] is not :split or larger[id] is :split }
+  prove every id in 0..smaller.size { larger[id] is not :split or tree.children[id].size > 0 }
+  prove every id in 0..smaller.size { tree.exact_gain(ones, id) == 1 - tree.children[id].size }
+  sum_le(
+    range_list(0, smaller.size),
+    id => if larger[id] is :split { tree.exact_gain(ones, id) } else { 0 },
+    id => if smaller[id] is :split { tree.exact_gain(ones, id) } else { 0 },
+  )
+}

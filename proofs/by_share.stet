@@ -1,0 +1,65 @@
+// Why a stage's pruning is the best at every share in the stage, even one whose price is too wide
+// to be a Price.
+
+part of pruning
+
+proof fn best_throughout_stage(sequence: Sequence, at: Int, share: Share, rival: [Role]) {
+  require 0 <= at < sequence.stages.size, sequence.is_in_stage(share, at)
+  require is_pruning(rival, sequence.parents())
+
+  spec top = share.numerator * sequence.root_loss()
+  spec bottom = share.denominator
+  spec start = sequence.stages[at].price
+  spec roles = sequence.roles_at(start)
+  spec extra_loss = leaf_total(rival, sequence.losses) - leaf_total(roles, sequence.losses)
+  spec leaves_saved = leaves_of(roles).size - leaves_of(rival).size
+  claim extra_loss * bottom > leaves_saved * top
+    or (extra_loss * bottom == leaves_saved * top and is_within(roles, rival))
+
+  // A rival that saves no leaves is no better at the start, and gains nothing as the price rises.
+  best_at_price(sequence, start, rival)
+
+  // One that saves some draws level at a fraction that does fit in a Price. If that were in this
+  // stage, the rival would have all of the stage's nodes, and so couldn't have fewer leaves.
+  if leaves_saved > 0 and extra_loss * bottom <= leaves_saved * top {
+    leaf_total_fits(sequence, roles)
+    leaf_total_fits(sequence, rival)
+    spec level = prices.in_lowest_terms(extra_loss, leaves_saved)
+    prove not level.is_below(start)
+    prove level.numerator * bottom <= top * level.denominator
+    prove at + 1 == sequence.stages.size or level.is_below(sequence.stages[at + 1].price)
+    stages_are_complete(sequence, at, level)
+    best_at_price(sequence, level, rival)
+    prunings.within_has_fewer_leaves(sequence.tree, roles, rival)
+  }
+}
+
+proof fn best_at_price(sequence: Sequence, price: Price, rival: [Role]) {
+  require is_pruning(rival, sequence.parents())
+
+  spec roles = sequence.roles_at(price)
+  spec extra_loss = leaf_total(rival, sequence.losses) - leaf_total(roles, sequence.losses)
+  spec leaves_saved = leaves_of(roles).size - leaves_of(rival).size
+  claim is_pruning(roles, sequence.parents())
+  claim extra_loss * price.denominator >= leaves_saved * price.numerator
+  claim if extra_loss * price.denominator == leaves_saved * price.numerator {
+    is_within(roles, rival)
+  }
+
+  prunings.roles_follow(sequence.tree, sequence.losses, sequence.collapse_prices, price)
+  prunings.is_smallest_of_cheapest(
+    sequence.tree, sequence.losses, sequence.collapse_prices, price, roles, rival,
+  )
+}
+
+proof fn leaf_total_fits(sequence: Sequence, roles: [Role]) {
+  require roles.size == sequence.losses.size
+  claim -max_total <= leaf_total(roles, sequence.losses) <= max_total
+
+  sum_bounds(
+    range_list(0, roles.size),
+    id => if roles[id] is :leaf { sequence.losses[id] } else { 0 },
+    Int.min_value(),
+    Int.max_value(),
+  )
+}
