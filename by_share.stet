@@ -82,6 +82,22 @@ fn Sequence.find_stage(self, share: Share, root_loss: Int) -> Size {
 // It fails if there's a later stage and the root's loss isn't positive, since no share gets that
 // stage.
 pub fn Sequence.stage_shares(self) -> List<Share> fails RootLossError {
+  claim never panics
+  claim terminates
+  claim fails == (@root_loss() <= 0 and @stages.size > 1)
+  claim if fails error {
+    match error {
+      :negative_root_loss => @root_loss() < 0
+      :zero_root_loss => @root_loss() == 0
+    }
+  }
+
+  claim if succeeds { result.size == @stages.size }
+  claim if succeeds { result[0].numerator == 0 }
+  claim if succeeds {
+    every at, share in result { share.is_exactly(@stages[at].price, @root_loss()) }
+  }
+
   if @stages.size == 1 { return [Share.zero()] }
 
   root_loss = @losses[@tree.root()]

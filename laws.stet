@@ -130,3 +130,29 @@ pub proof fn match_is_best_at_typical_price(
     stages_are_complete(fold.sequence, matched, price)
   }
 }
+
+// Giving back a stage's share is never refused, and gets that stage's pruning.
+pub proof fn shares_get_their_stages(sequence: Sequence, at: Int) {
+  require 0 <= at < sequence.stages.size
+  claim if sequence.stage_shares() returns listed {
+    sequence.at_share(listed[at]) == sequence.at(sequence.stages[at].price)
+  }
+
+  if sequence.stage_shares() returns listed {
+    share_is_its_price(sequence, listed[at], sequence.stages[at].price)
+  }
+}
+
+// If a share of the root's loss is a Price, then `at_share` and `at` give the same pruning.
+pub proof fn share_is_its_price(sequence: Sequence, share: Share, price: Price) {
+  require share.is_exactly(price, sequence.root_loss())
+  claim sequence.at_share(share) == sequence.at(price)
+
+  prove every at, stage in sequence.stages {
+    if sequence.is_in_stage(share, at) {
+      sequence.roles_at(price) == sequence.roles_at(stage.price)
+    }
+  } by {
+    stages_are_complete(sequence, at, price)
+  }
+}

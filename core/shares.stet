@@ -53,6 +53,7 @@ pub fn Share.zero() -> Share { Share { numerator: 0, denominator: 1 } }
 // The share of a loss that a price is.
 pub fn share_of(price: Price, loss: Int) -> Share {
   require loss > 0
+  claim result.is_exactly(price, loss)
 
   in_lowest_terms(price.numerator, i128(loss) * price.denominator)
 }
@@ -64,6 +65,10 @@ pub fn Share.reaches(self, price: Price, loss: Int) -> Bool {
   wide_product(@numerator, i128(loss) * price.denominator)
       .compare(wide_product(price.numerator, @denominator))
     >= 0
+}
+
+pub spec fn Share.is_exactly(self, price: Price, loss: Int) -> Bool {
+  price.numerator * @denominator == @numerator * loss * price.denominator
 }
 
 pub spec fn Share.is_at_least(self, price: Price, loss: Int) -> Bool {
