@@ -38,16 +38,47 @@ demo/main.stet is a longer example, which prunes a decision tree.
 | `Sequence(nodes)` | The sequence. It fails with a `TreeError` unless the nodes form one tree. |
 | `sequence.stages` | Each best pruning, from price 0 up: the `price` at which it starts, its `loss`, its `leaf_count` and the nodes that `collapsed` into leaves there. |
 | `sequence.at(price)` | The best pruning at a price: its `leaves`, its `loss`, and `roles`, which says whether each node is `:split`, a `:leaf` or `:removed`. |
+| `sequence.at_share(share)` | The best pruning at a share of the root's loss. See below. |
+| `sequence.stage_shares()` | The share of the root's loss at which each stage starts. |
 | `sequence.collapse_price(node)` | The lowest price at which a node isn't split, or none if no price is that high. The node has to exist. |
 | `sequence.node_count()` | How many nodes the whole tree has. They're numbered from 0. |
 | `sequence.validation_losses(node_losses)` | Each stage's validation loss, from one validation loss for each node. |
 | `sequence.choose(node_losses, margin = 0)` | The smallest stage whose validation loss is at most `margin` above the best. |
 | `sequence.cross_validate(rows, folds, allowance)` | Each stage's score in the folds, and the smallest stage within `allowance` standard errors of the best. See below. |
 | `Price(numerator, denominator = 1)` | An exact price, which can't be negative. Compare two with `==` or `is_below`. |
+| `Share(numerator, denominator = 1)` | An exact share. It fails with a `ShareError` if it's negative or its denominator is below 1. |
 
 Nodes may come in any order and have any number of children, and a split may make the loss worse. A loss is any Int. It's a total and not an average, since a pruning's loss is the sum of its leaves'. A split into an only child adds no leaf, so it goes only if it gains nothing or an ancestor collapses.
 
-Building the sequence takes O(n log² n) time at worst, the calls that take a price or validation losses take O(n), and `collapse_price` takes O(1). Nothing recurses, so a tree can be of any depth. A million nodes take a second or so, and about 250 MB.
+Building the sequence takes O(n log² n) time at worst, the calls that take a price, a share or validation losses take O(n), as does `stage_shares`, and `collapse_price` takes O(1). Nothing recurses, so a tree can be of any depth. A million nodes take a second or so, and about 250 MB.
+
+## Shares of the root's loss
+The complexity parameter is the price as a share of the root's loss. Pruning at 1/100 means that each extra leaf has to save more than a hundredth of it, whatever units the losses are in.
+
+```
+import trees/pruning { Node, Sequence, Share }
+
+fn main() {
+  parents: List<Int?> = [none, 0, 0, 1, 1, 2, 2]
+  losses = [60, 20, 20, 8, 10, 7, 7]
+  sequence = Sequence(List.filled_by(7, id => Node { parent: parents[id], loss: losses[id] }))
+
+  // A twentieth of the root's loss is a price of 3.
+  Console.print("{sequence.at_share(Share(1, 20)).leaves}")  // [1, 5, 6]
+
+  // The stages start at prices 0, 2, 6 and 20.
+  shares = sequence.stage_shares()
+  Console.print("{shares}")                               // [0, 1/30, 1/10, 1/3]
+  Console.print("{sequence.at_share(shares[2]).leaves}")  // [1, 2]
+}
+```
+
+A share may be above 1, and needn't be given in lowest terms. The root's loss is the one that you gave for the node with no parent. If that's 0 or less, no share of it is a price above 0, and these calls may fail with a `RootLossError`:
+
+| The root's loss | `at_share` | `stage_shares` |
+|-|-|-|
+| 0 | Every share gets the first stage. | It fails unless there's only one stage, whose share is 0. |
+| Negative | A share of 0 gets the first stage. Any other fails, since a price can't be negative. | It fails unless there's only one stage, whose share is 0. |
 
 ## Cross-validation
 If you can't spare a validation set, grow the main tree on all your rows, and one more tree for each of two or more folds. The trees may differ in shape and size, and the row counts needn't add up.
@@ -102,7 +133,7 @@ The call fails with a `CrossValidationError` for fewer than two folds, a row cou
 It takes time in proportion to the nodes of all the trees, plus the main tree's stages times the folds. Ten folds of 100,000 nodes take a second or two at most, and so do 1,000 folds of 1,000 nodes for a main tree of that size.
 
 ## What's proved
-For every list of nodes, every price and every call:
+For every list of nodes, every price, every share and every call:
 - `Sequence(nodes)` succeeds just if the nodes form a tree: there's one root, and each node's parents lead to it. If it fails, what its error says is true of the node that it names.
 - No pruning has less loss plus price of leaves than the one that `at` returns, and any that ties with it has all of its nodes. Its `leaves` and `loss` are those of its `roles`.
 - Raising the price never brings a node back.
@@ -111,6 +142,9 @@ For every list of nodes, every price and every call:
 - The stages start at 0 and rise, and the pruning changes at their prices and nowhere else. Each stage's loss, leaf count and validation loss are those of its pruning.
 - A stage's `collapsed` has, in increasing order, just those of its leaves that were split in the stage before, or for the first stage, in the whole tree. No node is in two of those lists, and only the first can be empty.
 - `choose` returns a stage that's within the margin of the best validation loss, and every other stage within the margin has all of its nodes. It fails only for a negative margin or the wrong number of losses, and its error says which.
+- No pruning has less loss plus price of leaves than the one that `at_share` returns, where the price is exactly the share times the root's loss, and any that ties with it has all of its nodes. That holds even if the price is too large or too fine for a `Price`, and otherwise it's the pruning that `at` gives. It fails just if that price is negative.
+- Each of `stage_shares`, times the root's loss, is its stage's price, and the first is 0. Giving one back to `at_share` gets that stage's pruning. `stage_shares` fails just if there are several stages and the root's loss is 0 or negative, and its error says which.
+- `Share(numerator, denominator)` is that fraction. It fails just for a negative numerator or a denominator below 1, and its error says which. Every share is in lowest terms, so two are `==` just if they're the same fraction.
 - `cross_validate` gives each stage the matches, fold losses and total that are described above, with no rounding. Where a scaled typical price is a fraction, the match is the pruning that the fold's own `at` gives there.
 - Its `best` is the last stage with the least total. Its choice is within the allowance, by the exact standard error, and every other stage within the allowance has all of its nodes. The `pruning` and `total` are those of the choice.
 - Reordering the folds changes neither `best` nor the choice.
@@ -120,13 +154,13 @@ Every call is also proved to end, even if the parents form a cycle, and never to
 
 Of its speed, just one part is proved: joining two branches' heaps makes one push for each item of the smaller, which is what keeps a deep tree from taking quadratic time.
 
-The claims are in pruning.stet, cross_validation.stet, laws.stet and core/prices.stet, and the terms that they use are defined there and in core/prunings.stet, core/trees.stet, core/matching.stet and core/estimates.stet.
+The claims are in pruning.stet, by_share.stet, cross_validation.stet, laws.stet, core/prices.stet and core/shares.stet, and the terms that they use are defined there and in core/prunings.stet, core/trees.stet, core/matching.stet and core/estimates.stet.
 
 ## What's only tested
 - The stages are those of collapsing the weakest link again and again, where the package finds them in one pass.
-- The text of a price, and of each error.
+- The text of a price, of a share, and of each error.
 - The defaults: a margin of 0, a denominator of 1, and an allowance of 1.
 - The approximate `standard_error`, which no match or choice uses.
 - Which error `cross_validate` gives if several are true.
-- The time that a call takes. test/large.stet builds trees of up to a million nodes in six shapes, each numbered both ways, and fails if a build takes longer than 300 sorts of as many numbers, or if a `choose`, or asking for every node's `collapse_price`, takes longer than 30. That catches quadratic time in those shapes, but not another factor of log n. It also cross-validates balanced trees at both of the sizes above, with small numbers and with huge ones, and fails if that takes longer than 300 sorts of as many numbers as the folds have nodes.
+- The time that a call takes. test/large.stet builds trees of up to a million nodes in six shapes, each numbered both ways, and fails if a build takes longer than 300 sorts of as many numbers, or if a `choose`, listing the stages' shares and giving one back, or asking for every node's `collapse_price` takes longer than 30. That catches quadratic time in those shapes, but not another factor of log n. It also cross-validates balanced trees at both of the sizes above, with small numbers and with huge ones, and fails if that takes longer than 300 sorts of as many numbers as the folds have nodes.
 - The examples on this page, which test/importer.sh runs.

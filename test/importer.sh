@@ -15,7 +15,7 @@ stet add "$package" trees/pruning
 cat > src/main.stet <<'END'
 must only panic explicitly
 
-import trees/pruning { Allowance, Fold, Node, Price, Sequence }
+import trees/pruning { Allowance, Fold, Node, Price, Sequence, Share }
 
 pub fn collapse_prices(nodes: [Node]) -> List<Price?> {
   sequence = Sequence(nodes)
@@ -54,11 +54,24 @@ pub fn cross_validate(sequence: Sequence, rows: Int, folds: [Fold], allowance: A
   _ = found.scores[found.best]
 }
 
+pub fn use_shares(sequence: Sequence, top: i128, bottom: i128) {
+  claim never panics
+  claim terminates
+
+  _ = sequence.at_share(Share(top, bottom))
+  shares = sequence.stage_shares()
+  for at in 0..sequence.stages.size {
+    _ = "{shares[at]}"
+    _ = sequence.at_share(shares[at])
+  }
+}
+
 fn main() {
   nodes = [Node { parent: none, loss: 1 }]
   _ = collapse_prices(nodes)
   _ = look_up(Sequence(nodes), 0)
   make_every_call(nodes, [1], 7, 2, 0)
+  use_shares(Sequence(nodes), 1, 100)
   fold = Fold { sequence: Sequence(nodes), training_rows: 1, held_out_rows: 1, held_out_losses: [1] }
   cross_validate(Sequence(nodes), 2, [fold, fold], Allowance { numerator: 1, denominator: 2 })
 }
@@ -67,7 +80,7 @@ END
 stet prove
 
 # Each of README.md's examples has to print what the comments beside its prints say.
-for example in 1 2; do
+for example in 1 2 3; do
   awk -v wanted="$example" '/^```/ { fences++; next } fences == 2 * wanted - 1' \
     "$package/README.md" > src/main.stet
   sed -n 's|.*Console\.print.*  // ||p' src/main.stet > "$scratch/expected"
