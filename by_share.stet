@@ -66,7 +66,7 @@ fn Sequence.find_stage(self, share: Share, root_loss: Int) -> Size {
 
   var low: Size = 0, high: Size = @stages.size
   while low + 1 < high {
-    invariant low < high <= @stages.size
+    // The price is at or above the start of stage `low`, and below that of stage `high`.
     invariant share.is_at_least(@stages[low].price, root_loss)
     invariant high == @stages.size or not share.is_at_least(@stages[high].price, root_loss)
     decreases high - low

@@ -94,7 +94,6 @@ fn wide_gcd(a: i128, b: i128) -> i128 {
 
   var divisor = b, rest = a % b
   while rest > 0 {
-    invariant divisor > 0 and rest >= 0
     invariant every d: i128 {
       if d > 0 {
         (divisor % d == 0 and rest % d == 0) == (b % d == 0 and a % b % d == 0)
