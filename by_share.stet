@@ -72,7 +72,11 @@ fn Sequence.find_stage(self, share: Share, root_loss: Int) -> Size {
     decreases high - low
 
     middle = (low + high) / 2
-    if share.reaches(@stages[middle].price, root_loss) { low = middle } else { high = middle }
+    if shares.reaches(share, root_loss, @stages[middle].price) {
+      low = middle
+    } else {
+      high = middle
+    }
   }
 
   low

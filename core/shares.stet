@@ -58,13 +58,12 @@ pub fn share_of(price: Price, loss: Int) -> Share {
   in_lowest_terms(price.numerator, i128(loss) * price.denominator)
 }
 
-// Whether this share of a loss is at least `price`.
-pub fn Share.reaches(self, price: Price, loss: Int) -> Bool {
-  claim result == @is_at_least(price, loss)
+// Whether a share of a loss is at least `price`.
+pub fn reaches(share: Share, loss: Int, price: Price) -> Bool {
+  claim result == share.is_at_least(price, loss)
 
-  wide_product(@numerator, i128(loss) * price.denominator)
-      .compare(wide_product(price.numerator, @denominator))
-    >= 0
+  scaled = wide_product(share.numerator, i128(loss) * price.denominator)
+  scaled.compare(wide_product(price.numerator, share.denominator)) >= 0
 }
 
 pub spec fn Share.is_exactly(self, price: Price, loss: Int) -> Bool {
