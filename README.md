@@ -133,28 +133,39 @@ The call fails with a `CrossValidationError` for fewer than two folds, a row cou
 It takes time in proportion to the nodes of all the trees, plus the main tree's stages times the folds. Ten folds of 100,000 nodes take a second or two at most, and so do 1,000 folds of 1,000 nodes for a main tree of that size.
 
 ## What's proved
-For every list of nodes, every price, every share and every call:
-- `Sequence(nodes)` succeeds just if the nodes form a tree: there's one root, and each node's parents lead to it. If it fails, what its error says is true of the node that it names.
-- No pruning has less loss plus price of leaves than the one that `at` returns, and any that ties with it has all of its nodes. Its `leaves` and `loss` are those of its `roles`.
+These hold for every input. A pruning's cost is its leaves' loss plus the price for each leaf.
+
+**Trees, prices and shares**
+- `Sequence(nodes)` succeeds just if the nodes form a tree: there's one root, and each node's parents lead to it. If it fails, what its error says is true, of the node that it names if it names one.
+- A `Price` or a `Share` is the fraction that you gave, in lowest terms, so two are `==` just if they're the same fraction. Making one fails just for a negative numerator or a denominator below 1, and its error says which.
+
+**The pruning at a price**
+- No pruning costs less than the one that `at` returns, and any that ties with it has all of its nodes. Its `leaves` and `loss` agree with its `roles`.
 - Raising the price never brings a node back.
 - A node is split at just the prices below its `collapse_price`, compared as exact fractions.
-- `Price(numerator, denominator)` is that fraction in lowest terms, so two prices are `==` just if they're the same fraction. It fails only for a negative numerator or a denominator that isn't positive, and its error says which.
-- The stages start at 0 and rise, and the pruning changes at their prices and nowhere else. Each stage's loss, leaf count and validation loss are those of its pruning.
+
+**Stages and validation**
+- The stages' prices start at 0 and rise, and the pruning changes at those prices and nowhere else. Each stage's loss, leaf count and validation loss are those of its pruning.
 - A stage's `collapsed` has, in increasing order, just those of its leaves that were split in the stage before, or for the first stage, in the whole tree. No node is in two of those lists, and only the first can be empty.
-- `choose` returns a stage that's within the margin of the best validation loss, and every other stage within the margin has all of its nodes. It fails only for a negative margin or the wrong number of losses, and its error says which.
-- No pruning has less loss plus price of leaves than the one that `at_share` returns, where the price is exactly the share times the root's loss, and any that ties with it has all of its nodes. That holds even if the price is too large or too fine for a `Price`, and otherwise it's the pruning that `at` gives. It fails just if that price is negative.
+- `choose` returns the smallest stage whose validation loss is within the margin of the best stage's. It fails just for a negative margin or the wrong number of losses, and its error says which.
+
+**Shares of the root's loss**
+- `at_share` returns the smallest of the cheapest prunings at exactly the share times the root's loss, even if that price is too large or too fine for a `Price`. Where it fits in one, `at` gives the same pruning. It fails just if that price is negative.
 - Each of `stage_shares`, times the root's loss, is its stage's price, and the first is 0. Giving one back to `at_share` gets that stage's pruning. `stage_shares` fails just if there are several stages and the root's loss is 0 or negative, and its error says which.
-- `Share(numerator, denominator)` is that fraction. It fails just for a negative numerator or a denominator below 1, and its error says which. Every share is in lowest terms, so two are `==` just if they're the same fraction.
-- `cross_validate` gives each stage the matches, fold losses and total that are described above, with no rounding. Where a scaled typical price is a fraction, the match is the pruning that the fold's own `at` gives there.
-- Its `best` is the last stage with the least total. Its choice is within the allowance, by the exact standard error, and every other stage within the allowance has all of its nodes. The `pruning` and `total` are those of the choice.
+
+**Cross-validation**
+- Each stage gets the matches, fold losses and total that are described above, with no rounding. Where a typical price, scaled to a fold, fits in a `Price`, the match is the pruning that the fold's own `at` gives there.
+- `best` is the smallest of the stages with the least total. The choice is the smallest stage within the allowance, by the exact standard error. The `pruning` and `total` are the choice's.
 - Reordering the folds changes neither `best` nor the choice.
-- `cross_validate` fails just for the reasons above, and what its error says is true, of the fold that it names if it names one.
+- The call fails just for the reasons above, and what its error says is true, of the fold that it names if it names one.
 
-Every call is also proved to end, even if the parents form a cycle, and never to panic, so no losses are large enough to overflow a sum. Running out of memory isn't covered. The one exception is `collapse_price`, which panics if its node is negative or isn't below `node_count()`.
+`choose` and `cross_validate` compare only the stages, so a pruning outside the sequence may do better on your held-out rows. Even the whole tree may be outside it, since a branch that gains nothing in training is already gone at price 0.
 
-Of its speed, just one part is proved: joining two branches' heaps makes one push for each item of the smaller, which is what keeps a deep tree from taking quadratic time.
+Every call ends, even if the parents form a cycle. No losses are large enough to overflow a sum, and no call panics, except `collapse_price` if its node is negative or isn't below `node_count()`. Running out of memory isn't covered.
 
-The claims are in pruning.stet, by_share.stet, cross_validation.stet, laws.stet, core/prices.stet and core/shares.stet, and the terms that they use are defined there and in core/prunings.stet, core/trees.stet, core/matching.stet and core/estimates.stet.
+No call's running time is proved, not even that a deep tree avoids quadratic time. Just one step toward that is: when the build merges two branches' records of their collapses, it moves only the smaller.
+
+The claims are in pruning.stet, by_share.stet, cross_validation.stet, laws.stet, core/prices.stet, core/shares.stet and core/links.stet, and the terms that they use are defined there and in core/prunings.stet, core/trees.stet, core/matching.stet and core/estimates.stet.
 
 ## What's only tested
 - The stages are those of collapsing the weakest link again and again, where the package finds them in one pass.
