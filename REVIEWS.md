@@ -16,3 +16,21 @@ These do what NOTES.md says, but could hurt a user.
 ### Smaller things
 - `Price(-1, -2)` is refused with "a price can't be negative", while `Share(-1, -2)` is refused for its denominator.
 - An importer can't put a `Stage`, a `Pruning` or a `CrossValidation` in a string, only their fields.
+
+## 2027-01-07, at 64a98b8: no bug found
+This looked where the review above didn't, again from a separate importing program.
+
+- **Trees grown from rows.** 240 sets of classification and regression trees, grown on synthetic data of 8 to 300 rows, with 2 to 10 folds or leave-one-out, matched an independent exact model on stages, collapsed nodes, shares, `choose` and the whole table of `cross_validate`.
+- **Answers on larger trees.** So did 60 trees of 300 to 3,000 nodes, with up to 1,499 stages, many ties, and losses across an Int's range. The model finds the stages by intersecting the prunings' cost lines, and not by weakest links.
+- **Other builds.** All 300 cases gave the same answers in the optimized, `--dev`, JavaScript and Wasm builds.
+- **Shipping.** `stet release` and `stet publish` pass for the package, and `stet release` passes for a program that imports it. README.md is right about which of the two no-panic lines an importer can use. An importer can list all six errors in a `fails`, key a Map by `Price`, and share one sequence among tasks.
+- **Size.** A million nodes whose prices come in seven orders, most of them chosen to slow a sort or a heap, took at most 0.7 s to build. Ten million nodes took 6.4 s and 2.1 GB. Building, cross-validating and refusing trees 20,000 times took no more memory than 100 times did.
+
+### For the owner to decide
+The two points above are still open, and there's one more.
+
+1. **Cross-validation's memory grows as the stages times the folds.** README.md gives only its time. A main tree of 100,001 nodes and 50,001 stages, with 1,000 folds of just 101 nodes, took 6 s and 1.7 GB, even for a caller who wants only the choice. That's beyond the sizes that the ticket asked for, and most of it is the table that it asked for.
+
+### Smaller things
+- An importer can't ask which of two shares is smaller, since a `Share` has no `is_below`, as a `Price` has. Nor can it pass the stages to `json.encode`.
+- The package has no LICENSE file, which `stet add` and `stet publish` both point out.
