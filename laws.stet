@@ -156,3 +156,42 @@ pub proof fn share_is_its_price(sequence: Sequence, share: Share, price: Price) 
     stages_are_complete(sequence, at, price)
   }
 }
+
+// Each stage's share is below every later one, and isn't below itself or an earlier one.
+pub proof fn shares_rise(sequence: Sequence, at: Int, other: Int) {
+  require 0 <= at < sequence.stages.size, 0 <= other < sequence.stages.size
+  claim if sequence.stage_shares() returns listed {
+    listed[at].is_below(listed[other]) == (at < other)
+  }
+
+  if sequence.root_loss() > 0 and sequence.stage_shares() returns listed {
+    spec price = sequence.stages[other].price
+    below_share_of_price(listed[at], listed[other], price, sequence.root_loss())
+    prove sequence.stages[at].price.is_below(price) == (at < other)
+    prove listed[at].is_at_least(price, sequence.root_loss())
+      == not sequence.stages[at].price.is_below(price)
+  }
+}
+
+// Someone who looks up a setting among the stages' shares finds the stage that `at_share` gives.
+pub proof fn setting_finds_its_stage(sequence: Sequence, setting: Share, at: Int) {
+  require 0 <= at < sequence.stages.size, sequence.root_loss() > 0
+
+  spec listed = sequence.stage_shares()
+  claim if not setting.is_below(listed[at])
+      and (at + 1 == listed.size or setting.is_below(listed[at + 1])) {
+    sequence.at_share(setting) == sequence.at(sequence.stages[at].price)
+  }
+
+  prove every other, stage in sequence.stages {
+    setting.is_below(listed[other]) == not setting.is_at_least(stage.price, sequence.root_loss())
+  } by {
+    below_share_of_price(setting, listed[other], stage.price, sequence.root_loss())
+  }
+
+  prove every other in 0..sequence.stages.size {
+    if sequence.is_in_stage(setting, at) and sequence.is_in_stage(setting, other) { at == other }
+  } by {
+    in_one_stage(sequence, setting, at, other)
+  }
+}

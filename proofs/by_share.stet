@@ -1,5 +1,5 @@
 // Why a stage's pruning is the best at every share in the stage, even one whose price is too wide
-// to be a Price.
+// to be a Price, and why comparing shares finds that stage.
 
 part of pruning
 
@@ -62,4 +62,31 @@ proof fn leaf_total_fits(sequence: Sequence, roles: [Role]) {
     Int.min_value(),
     Int.max_value(),
   )
+}
+
+// Being below the share that a price is means falling short of that price.
+proof fn below_share_of_price(share: Share, other: Share, price: Price, loss: Int) {
+  require loss > 0, other.is_exactly(price, loss)
+  claim share.is_below(other) == not share.is_at_least(price, loss)
+}
+
+// The stages' prices rise, so a share that's in one stage is in no other.
+proof fn in_one_stage(sequence: Sequence, share: Share, at: Int, other: Int) {
+  require 0 <= at < sequence.stages.size, 0 <= other < sequence.stages.size
+  require sequence.root_loss() > 0
+  claim if sequence.is_in_stage(share, at) and sequence.is_in_stage(share, other) { at == other }
+
+  if at != other {
+    spec end = sequence.stages[min(at, other) + 1].price
+    spec start = sequence.stages[max(at, other)].price
+    prove not start.is_below(end)
+    prices.fractions_chain(
+      share.numerator * sequence.root_loss(),
+      share.denominator,
+      end.numerator,
+      end.denominator,
+      start.numerator,
+      start.denominator,
+    )
+  }
 }

@@ -66,12 +66,22 @@ pub fn use_shares(sequence: Sequence, top: i128, bottom: i128) {
   }
 }
 
+// Any two shares can be compared, with nothing to test first.
+pub fn is_smaller(share: Share, other: Share) -> Bool {
+  claim never panics
+  claim terminates
+  claim result == (share.numerator * other.denominator < other.numerator * share.denominator)
+
+  share.is_below(other)
+}
+
 fn main() {
   nodes = [Node { parent: none, loss: 1 }]
   _ = collapse_prices(nodes)
   _ = look_up(Sequence(nodes), 0)
   make_every_call(nodes, [1], 7, 2, 0)
   use_shares(Sequence(nodes), 1, 100)
+  _ = is_smaller(Share(1, 30), Share(1, 10))
   fold = Fold { sequence: Sequence(nodes), training_rows: 1, held_out_rows: 1, held_out_losses: [1] }
   cross_validate(Sequence(nodes), 2, [fold, fold], Allowance { numerator: 1, denominator: 2 })
 }
