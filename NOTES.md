@@ -18,6 +18,7 @@
 12. No input makes cross-validation panic or run forever.
 13. The pruning that I get for a share is the best one at that share of the root's loss.
 14. Giving back a stage's share gets me that stage's pruning.
+15. One share is below another just if it's the smaller fraction, however large their terms are.
 
 ## Other rules
 - A loss may be negative, as a log-likelihood can be.

@@ -46,7 +46,7 @@ demo/main.stet is a longer example, which prunes a decision tree.
 | `sequence.choose(node_losses, margin = 0)` | The smallest stage whose validation loss is at most `margin` above the best. |
 | `sequence.cross_validate(rows, folds, allowance)` | Each stage's score in the folds, and the smallest stage within `allowance` standard errors of the best. See below. |
 | `Price(numerator, denominator = 1)` | An exact price, which can't be negative. Compare two with `==` or `is_below`. |
-| `Share(numerator, denominator = 1)` | An exact share. It fails with a `ShareError` if it's negative or its denominator is below 1. |
+| `Share(numerator, denominator = 1)` | An exact share. It fails with a `ShareError` if it's negative or its denominator is below 1. Compare two with `==` or `is_below`. |
 
 Nodes may come in any order and have any number of children, and a split may make the loss worse. A loss is any Int. It's a total and not an average, since a pruning's loss is the sum of its leaves'. A split into an only child adds no leaf, so it goes only if it gains nothing or an ancestor collapses.
 
@@ -70,6 +70,10 @@ fn main() {
   shares = sequence.stage_shares()
   Console.print("{shares}")                               // [0, 1/30, 1/10, 1/3]
   Console.print("{sequence.at_share(shares[2]).leaves}")  // [1, 2]
+
+  // A setting is in the last stage whose share it isn't below. Here that's stage 1.
+  setting = Share(1, 20)
+  Console.print("{shares.map(share => setting.is_below(share))}")  // [false, false, true, true]
 }
 ```
 
@@ -138,6 +142,7 @@ These hold for every input. A pruning's cost is its leaves' loss plus the price 
 **Trees, prices and shares**
 - `Sequence(nodes)` succeeds just if the nodes form a tree: there's one root, and each node's parents lead to it. If it fails, what its error says is true, of the node that it names if it names one.
 - A `Price` or a `Share` is the fraction that you gave, in lowest terms, so two are `==` just if they're the same fraction. Making one fails just for a negative numerator or a denominator below 1, and its error says which.
+- One price or share `is_below` another just if it's the smaller fraction, however large their terms are.
 
 **The pruning at a price**
 - No pruning costs less than the one that `at` returns, and any that ties with it has all of its nodes. Its `leaves` and `loss` agree with its `roles`.
@@ -152,6 +157,7 @@ These hold for every input. A pruning's cost is its leaves' loss plus the price 
 **Shares of the root's loss**
 - `at_share` returns the smallest of the cheapest prunings at exactly the share times the root's loss, even if that price is too large or too fine for a `Price`. Where it fits in one, `at` gives the same pruning. It fails just if that price is negative.
 - Each of `stage_shares`, times the root's loss, is its stage's price, and the first is 0. Giving one back to `at_share` gets that stage's pruning. `stage_shares` fails just if there are several stages and the root's loss is 0 or negative, and its error says which.
+- Each of `stage_shares` is below just the later ones. If the root's loss is positive, `at_share` gives the pruning of the last stage whose share yours isn't below.
 
 **Cross-validation**
 - Each stage gets the matches, fold losses and total that are described above, with no rounding. Where a typical price, scaled to a fold, fits in a `Price`, the match is the pruning that the fold's own `at` gives there.

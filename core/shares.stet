@@ -50,6 +50,14 @@ pub fn Share.new(numerator: i128, denominator: i128 = 1) -> Share fails ShareErr
 
 pub fn Share.zero() -> Share { Share { numerator: 0, denominator: 1 } }
 
+pub fn Share.is_below(self, other: Share) -> Bool {
+  claim result == (@numerator * other.denominator < other.numerator * @denominator)
+  claim never panics
+
+  scaled = wide_product(@numerator, other.denominator)
+  scaled.compare(wide_product(other.numerator, @denominator)) < 0
+}
+
 // The share of a loss that a price is.
 pub fn share_of(price: Price, loss: Int) -> Share {
   require loss > 0
