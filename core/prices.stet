@@ -32,10 +32,12 @@ pub fn Price.new(numerator: i128, denominator: Int = 1) -> Price fails PriceErro
   claim fails == (numerator < 0 or denominator <= 0)
   claim if fails error {
     match error {
-      :negative_numerator => numerator < 0
+      :negative_numerator => numerator < 0 and denominator > 0
       :denominator_not_positive => denominator <= 0
     }
   }
+
+  claim if fails :negative_numerator { is_negative(numerator, denominator) }
 
   claim if succeeds {
     result.numerator * denominator == numerator * result.denominator
@@ -75,6 +77,9 @@ pub fn is_less(a: i128, b: Int, c: i128, d: Int) -> Bool {
   if a / b != c / d { return a / b < c / d }
   (a % b) * d < (c % d) * b
 }
+
+// Whether a / b has a value, and it's below 0. No other fraction may be refused as negative.
+pub spec fn is_negative(a: Int, b: Int) -> Bool { a * b < 0 }
 
 // Whether no number above 1 divides both a and b, where b is positive.
 pub spec fn are_coprime(a: Int, b: Int) -> Bool {

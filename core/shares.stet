@@ -1,7 +1,7 @@
 // Prices as shares of the root's loss, which those who prune decision trees call the complexity
 // parameter.
 
-import ./prices { Price, are_coprime }
+import ./prices { Price, are_coprime, is_negative }
 import ./products { wide_product }
 
 // It's kept in lowest terms, so `==` compares values. The denominator is wider than a price's,
@@ -38,6 +38,8 @@ pub fn Share.new(numerator: i128, denominator: i128 = 1) -> Share fails ShareErr
       :denominator_not_positive => denominator < 1
     }
   }
+
+  claim if fails :negative_share { is_negative(numerator, denominator) }
 
   claim if succeeds {
     result.numerator * denominator == numerator * result.denominator
