@@ -19,6 +19,7 @@
 13. The pruning that I get for a share is the best one at that share of the root's loss.
 14. Giving back a stage's share gets me that stage's pruning.
 15. One share is below another just if it's the smaller fraction, however large their terms are.
+16. If my price, share or allowance is refused, the reason is true of the fraction that I gave.
 
 ## Other rules
 - A loss may be negative, as a log-likelihood can be.
@@ -30,7 +31,6 @@
 - A total's standard error comes from how far each fold's loss is from its share of the total, by held-out rows.
 - The best stage is the smallest of those with the least total. The allowance is counted in that stage's standard errors, and is 1 unless I say. A total that's exactly that far above is within it, and stages between the best and the choice may be outside it.
 - Cross-validation refuses fewer than two folds, a row count below 1, a fold without one held-out loss for each node, and an allowance that's negative or has a denominator below 1. The folds' row counts needn't add up.
-- If cross-validation has several reasons to refuse, it gives the first, in the order of its arguments. An allowance of -1/-2 is refused for its denominator.
+- If cross-validation has several reasons to refuse, it gives the first, in the order of its arguments.
 - The root's loss is the one that I gave for the root node, even if the sequence ends below the root.
 - A share is a fraction that's 0 or more, and may be above 1. It prints as a price does, in lowest terms. Exactly on a boundary, it gets the smaller tree.
-- A share is refused if it's negative or its denominator is below 1. A share of -1/-2 is refused for its denominator.

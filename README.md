@@ -45,8 +45,10 @@ demo/main.stet is a longer example, which prunes a decision tree.
 | `sequence.validation_losses(node_losses)` | Each stage's validation loss, from one validation loss for each node. |
 | `sequence.choose(node_losses, margin = 0)` | The smallest stage whose validation loss is at most `margin` above the best. |
 | `sequence.cross_validate(rows, folds, allowance)` | Each stage's score in the folds, and the smallest stage within `allowance` standard errors of the best. See below. |
-| `Price(numerator, denominator = 1)` | An exact price, which can't be negative. Compare two with `==` or `is_below`. |
+| `Price(numerator, denominator = 1)` | An exact price. It fails with a `PriceError` if it's negative or its denominator is below 1. Compare two with `==` or `is_below`. |
 | `Share(numerator, denominator = 1)` | An exact share. It fails with a `ShareError` if it's negative or its denominator is below 1. Compare two with `==` or `is_below`. |
+
+A price, a share or an allowance whose denominator is below 1, such as −1/−2, is refused for the denominator, whatever its numerator is. Otherwise, one whose numerator is negative is refused as negative.
 
 Nodes may come in any order and have any number of children, and a split may make the loss worse. A loss is any Int. It's a total and not an average, since a pruning's loss is the sum of its leaves'. A split into an only child adds no leaf, so it goes only if it gains nothing or an ancestor collapses.
 
@@ -141,7 +143,7 @@ These hold for every input. A pruning's cost is its leaves' loss plus the price 
 
 **Trees, prices and shares**
 - `Sequence(nodes)` succeeds just if the nodes form a tree: there's one root, and each node's parents lead to it. If it fails, what its error says is true, of the node that it names if it names one.
-- A `Price` or a `Share` is the fraction that you gave, in lowest terms, so two are `==` just if they're the same fraction. Making one fails just for a negative numerator or a denominator below 1, and its error says which.
+- A `Price` or a `Share` is the fraction that you gave, in lowest terms, so two are `==` just if they're the same fraction. Making one fails just for a negative numerator or a denominator below 1. Its error says which, and names the denominator if both are bad. So only a fraction below 0 is refused as negative, and the same goes for an allowance.
 - One price or share `is_below` another just if it's the smaller fraction, however large their terms are.
 
 **The pruning at a price**

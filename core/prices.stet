@@ -43,8 +43,8 @@ pub fn Price.new(numerator: i128, denominator: Int = 1) -> Price fails PriceErro
     result.numerator * denominator == numerator * result.denominator
   }
 
-  if numerator < 0 { fail :negative_numerator }
   if denominator <= 0 { fail :denominator_not_positive }
+  if numerator < 0 { fail :negative_numerator }
   in_lowest_terms(numerator, denominator)
 }
 
