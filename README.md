@@ -52,7 +52,7 @@ A price, a share or an allowance whose denominator is below 1, such as −1/−2
 
 Nodes may come in any order and have any number of children, and a split may make the loss worse. A loss is any Int. It's a total and not an average, since a pruning's loss is the sum of its leaves'. A split into an only child adds no leaf, so it goes only if it gains nothing or an ancestor collapses.
 
-Building the sequence takes O(n log² n) time at worst, the calls that take a price, a share or validation losses take O(n), as does `stage_shares`, and `collapse_price` takes O(1). Nothing recurses, so a tree can be of any depth. A million nodes take a second or so, and about 250 MB.
+Building the sequence takes O(n log² n) time at worst, the calls that take a price, a share or validation losses take O(n), as does `stage_shares`, and `collapse_price` takes O(1). Nothing recurses, so a tree can be of any depth. A million nodes take a second or so, and about 250 MB. [Cross-validation can take far more](#its-time-and-memory).
 
 ## Shares of the root's loss
 The complexity parameter is the price as a share of the root's loss. Pruning at 1/100 means that each extra leaf has to save more than a hundredth of it, whatever units the losses are in.
@@ -136,7 +136,17 @@ fn main() {
 
 The call fails with a `CrossValidationError` for fewer than two folds, a row count below 1, a fold without one held-out loss for each node, or an allowance that's negative or has a denominator below 1. If a fold is at fault, the error has its position, from 0.
 
-It takes time in proportion to the nodes of all the trees, plus the main tree's stages times the folds. Ten folds of 100,000 nodes take a second or two at most, and so do 1,000 folds of 1,000 nodes for a main tree of that size.
+### Its time and memory
+Cross-validation takes both time and memory in proportion to the nodes of all the trees, plus the main tree's stages times the folds. Ten folds of 100,000 nodes take a second or two at most, and so do 1,000 folds of 1,000 nodes for a main tree of that size.
+
+The table has an entry for each stage and fold, and the call always builds all of it, so it can be far larger than the trees. To estimate your peak memory beforehand, allow **40 bytes × `sequence.stages.size` × the number of folds**, plus 250 bytes for each node of every tree. These peaks were measured for a whole program, in a native 64-bit build:
+
+| The main tree's nodes | Its stages | Folds | Each fold's nodes | Estimate | Measured |
+|-:|-:|-:|-:|-:|-:|
+| 100,001 | 50,001 | 10 | 100,001 | 295 MB | 234 MB |
+| 100,001 | 50,001 | 100 | 101 | 228 MB | 227 MB |
+| 100,001 | 50,001 | 1,000 | 101 | 2,050 MB | 1,776 MB |
+| 131 | 66 | 100,000 | 7 | 439 MB | 463 MB |
 
 ## What's proved
 These hold for every input. A pruning's cost is its leaves' loss plus the price for each leaf.
@@ -183,3 +193,5 @@ The claims are in pruning.stet, by_share.stet, cross_validation.stet, laws.stet,
 - Which error `cross_validate` gives if several are true.
 - The time that a call takes. test/large.stet builds trees of up to a million nodes in six shapes, each numbered both ways, and fails if a build takes longer than 300 sorts of as many numbers, or if a `choose`, listing the stages' shares and giving one back, or asking for every node's `collapse_price` takes longer than 30. That catches quadratic time in those shapes, but not another factor of log n. It also cross-validates balanced trees at both of the sizes above, with small numbers and with huge ones, and fails if that takes longer than 300 sorts of as many numbers as the folds have nodes.
 - The examples on this page, which test/importer.sh runs.
+
+The figures for memory were measured by hand, and are neither proved nor tested.

@@ -53,6 +53,8 @@ pub CrossValidationError is Shown {
 // Scores each stage of this tree, which was grown on `rows` rows, by its matches in the folds. Then
 // picks the smallest whose total is above the best's by at most `allowance` of the best's standard
 // errors.
+//
+// Besides the trees, it needs about 40 bytes times this tree's stages times the folds.
 pub fn Sequence.cross_validate(
   self,
   rows: Int,
