@@ -1,8 +1,5 @@
 # Notes
 
-## Open questions
-- **What is a share of a root's loss that's 0 or negative?** The ticket doesn't say, and a loss may be either. If it's negative, a share above 0 would be a negative price, so it's refused. If it's 0, every share is price 0, and gets the first stage. Either way, no share gets a later stage, so asking for the stages' shares fails, unless there's only one stage, whose share is 0. Using the size of a negative loss would give every stage a share, but the price would no longer be the share times the root's loss.
-
 ## Rules that must always hold
 1. At any price, no pruning of my tree costs less than the one that I get, where cost is the leaves' loss plus the price for each leaf.
 2. If several prunings cost the same, I get the smallest.
@@ -24,7 +21,7 @@
 ## Other rules
 - A loss may be negative, as a log-likelihood can be.
 - A validation loss that's exactly the margin above the best is within the margin.
-- A price can't be negative. So the sequence starts at price 0, where the splits that gain nothing have already gone, and validation never picks a tree that has them.
+- A price can't be negative. So the sequence starts at price 0, where the splits that gain nothing have already gone. Validation and cross-validation compare only the stages, so they never pick a tree that has those splits.
 - A single validation's margin is an amount of loss.
 - Smaller means fewer nodes. So if the root's only child loses less than it does, the sequence ends with one leaf that isn't the root.
 - A main stage matches the fold's stage that's best at its typical price, times the fold's training rows over the main tree's. Exactly on a boundary, that's the smaller tree. The main tree's last stage matches each fold's last, even if it's also the first.
@@ -34,3 +31,4 @@
 - If cross-validation has several reasons to refuse, it gives the first, in the order of its arguments.
 - The root's loss is the one that I gave for the root node, even if the sequence ends below the root.
 - A share is a fraction that's 0 or more, and may be above 1. It prints as a price does, in lowest terms. Exactly on a boundary, it gets the smaller tree.
+- A share's price is always the share times the root's loss, even if that loss is 0 or less. Whatever would need a negative price, a negative share or a division by 0 is refused. An only stage still has share 0.

@@ -79,7 +79,7 @@ fn main() {
 }
 ```
 
-A share may be above 1, and needn't be given in lowest terms. The root's loss is the one that you gave for the node with no parent. If that's 0 or less, no share of it is a price above 0, and these calls may fail with a `RootLossError`:
+A share may be above 1, and needn't be given in lowest terms. The root's loss is the one that you gave for the node with no parent. If that's 0 or less, as a log-likelihood can be, **give a price instead**: call `at`, and read each stage's `price` from `stages`. No share of such a loss is a price above 0, so a share never gets a later stage than the first, and these calls may fail with a `RootLossError`:
 
 | The root's loss | `at_share` | `stage_shares` |
 |-|-|-|

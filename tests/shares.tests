@@ -101,6 +101,19 @@ test "a later stage has no share unless the root's loss is positive" {
     == "the root's loss is 0, so no share of it is a price above 0"
 }
 
+test "if the root's loss is 0 or less, a price gets the stage that no share does" {
+  zero = Sequence(tree_of([none, 0, 0], [0, -5, -5]))
+  expect zero.at_share(Share(1000)).leaves == [1, 2]
+  expect zero.stage_shares() fails :zero_root_loss
+  expect zero.at(Price(10)).leaves == [0]
+
+  negative = Sequence(tree_of([none, 0, 0], [-10, -20, -20]))
+  expect negative.at_share(Share(0)).leaves == [1, 2]
+  expect negative.at_share(Share(1, 100)) fails :negative_root_loss
+  expect negative.stage_shares() fails :negative_root_loss
+  expect negative.at(Price(30)).leaves == [0]
+}
+
 test "an only stage has share 0, whatever the root's loss is" {
   sequence = Sequence(tree_of([none, 0, 0], [each(0, -5), 0, 0]))
   expect sequence.stage_shares() == [Share(0)]

@@ -1,6 +1,6 @@
 import pruning { Sequence, ValidationError }
 import random
-import ./samples { Losses, random_losses, random_tree, seven_nodes }
+import ./samples { Losses, random_losses, random_tree, seven_nodes, tree_of }
 import ./weakest_link
 
 const held_out = [70, 21, 25, 12, 13, 10, 11]
@@ -35,6 +35,13 @@ test "a tie in validation goes to the smaller tree, even past a worse one" {
   losses = [4, 9, 9, 1, 1, 1, 1]
   expect sequence.validation_losses(losses) == [4, 11, 18, 4]
   expect sequence.choose(losses).stage == 3
+}
+
+test "a split that gains nothing in training isn't picked, however well it validates" {
+  sequence = Sequence(tree_of([none, 0, 0], [10, 5, 5]))
+  choice = sequence.choose([100, 0, 0])
+  expect sequence.stages.size == 1
+  expect choice.pruning.leaves == [0] and choice.validation_loss == 100
 }
 
 test "a negative margin, or the wrong number of losses, is refused" {
