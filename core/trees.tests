@@ -14,6 +14,11 @@ test "what isn't a tree is refused, with the node that's at fault" {
   expect Tree([none, 2, 3, 2]) fails :cycle_above(1)
 }
 
+test "an unknown parent is named before a second root, and that before a cycle" {
+  expect Tree([none, none, 7]) fails :unknown_parent(2)
+  expect Tree([none, 2, 1, none]) fails :second_root(3)
+}
+
 test "each refusal has a message" {
   expect "{TreeError.empty}" == "a tree needs at least one node"
   expect "{TreeError.unknown_parent(3)}" == "the parent of node 3 isn't in the list"

@@ -75,6 +75,25 @@ pub fn is_smaller(share: Share, other: Share) -> Bool {
   share.is_below(other)
 }
 
+// An importer can build on the promise that no pruning is cheaper, at a price or at a share.
+pub proof fn price_gets_the_cheapest(sequence: Sequence, price: Price, other: Price) {
+  spec best = sequence.at(price)
+  spec rival = sequence.at(other)
+  claim best.loss * price.denominator + best.leaves.size * price.numerator
+    <= rival.loss * price.denominator + rival.leaves.size * price.numerator
+}
+
+pub proof fn share_gets_the_cheapest(sequence: Sequence, share: Share, other: Price) {
+  require sequence.root_loss() >= 0
+
+  spec best = sequence.at_share(share).roles
+  spec rival = sequence.at(other).roles
+  claim sequence.cost_at_share(best, share) <= sequence.cost_at_share(rival, share)
+  claim if sequence.cost_at_share(best, share) == sequence.cost_at_share(rival, share) {
+    every id, role in best { role is :removed or rival[id] is not :removed }
+  }
+}
+
 fn main() {
   nodes = [Node { parent: none, loss: 1 }]
   _ = collapse_prices(nodes)

@@ -22,6 +22,15 @@ test "a tree of one node is its own pruning" {
     == Pruning { roles: [:leaf], leaves: [0], loss: -5 }
 }
 
+test "a line of only children that gains overall stays split, though its first split loses" {
+  sequence = Sequence(tree_of([none, 0, 1, 2, 2], [10, 12, 8, 1, 1]))
+  expect List.filled_by(5, id => sequence.collapse_price(id))
+    == [none, none, Price(6), Price(0), Price(0)]
+  expect sequence.stages.map(stage => stage.price) == [Price(0), Price(6)]
+  expect sequence.at(Price(i128.max_value()))
+    == Pruning { roles: [:split, :split, :leaf, :removed, :removed], leaves: [2], loss: 8 }
+}
+
 test "the node count is that of the whole tree, however much is pruned" {
   expect Sequence(seven_nodes()).node_count() == 7
   expect Sequence(tree_of([none, 0, 0], [1, 1, 1])).node_count() == 3

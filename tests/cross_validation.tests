@@ -130,6 +130,23 @@ test "the choice may lie beyond stages that are outside the allowance" {
   expect choice(found) == "best 0, stage 3, leaves [0], total 16"
 }
 
+test "the sequences may end below the root" {
+  nodes = tree_of([none, 0, 1, 1], [20, 12, 4, 2])
+  folds = [fold(nodes, 10, 10, [0, 6, 1, 2]), fold(nodes, 10, 10, [0, 8, 3, 4])]
+  found = Sequence(nodes).cross_validate(20, folds)
+  expect lines(found) == ["[0, 0]; [3, 7]; 10; 4.000000", "[1, 1]; [6, 8]; 14; 2.000000"]
+  expect choice(found) == "best 0, stage 1, leaves [1], total 14"
+}
+
+test "a total may be too large for an Int" {
+  huge = fold(stump(10), 1, 1, List.filled(3, Int.max_value()))
+  found = Sequence(stump(10)).cross_validate(2, [huge, huge])
+  expect found.scores.map(score => "{score.total}")
+    == ["36893488147419103228", "18446744073709551614"]
+  expect found.scores.all(score => score.standard_error == 0.0)
+  expect found.best == 1 and found.stage == 1
+}
+
 fn stage_allowing(numerator: Int, denominator: Int) -> Size {
   Sequence(seven_nodes())
     .cross_validate(90, three_folds(), Allowance { numerator, denominator }).stage
@@ -176,6 +193,11 @@ test "of several faults, the one in the earliest argument is given" {
   negative = Allowance { numerator: -1 }
   expect sequence.cross_validate(0, [], negative) fails :no_main_rows
   expect sequence.cross_validate(90, [], negative) fails :too_few_folds
+
+  root = tree_of([none], [5])
+  folds = [fold(root, 1, 1, [5]), fold(root, 1, 0, [5])]
+  over_zero = Allowance { numerator: -1, denominator: 0 }
+  expect sequence.cross_validate(2, folds, over_zero) fails :no_held_out_rows(1)
 }
 
 fn message(error: CrossValidationError) -> Text { "{error}" }

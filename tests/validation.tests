@@ -1,4 +1,4 @@
-import pruning { Sequence, ValidationError }
+import pruning { Price, Sequence, ValidationError }
 import random
 import ./samples { Losses, random_losses, random_tree, seven_nodes, tree_of }
 import ./weakest_link
@@ -44,6 +44,17 @@ test "a split that gains nothing in training isn't picked, however well it valid
   expect choice.pruning.leaves == [0] and choice.validation_loss == 100
 }
 
+test "every loss may be negative" {
+  sequence = Sequence(tree_of([none, 0, 0, 1, 1], [-10, -12, -6, -7, -8]))
+  expect sequence.stages.map(stage => stage.price) == [Price(0), Price(3), Price(8)]
+  expect sequence.stages.map(stage => stage.loss) == [-21, -18, -10]
+
+  losses = [-9, -7, -5, -3, -3]
+  expect sequence.validation_losses(losses) == [-11, -12, -9]
+  expect sequence.choose(losses, margin: 2).pruning.leaves == [1, 2]
+  expect sequence.choose(losses, margin: 3).pruning.leaves == [0]
+}
+
 test "a negative margin, or the wrong number of losses, is refused" {
   sequence = Sequence(seven_nodes())
   losses = List.filled(each(0, 6, 8), 1)
@@ -53,6 +64,10 @@ test "a negative margin, or the wrong number of losses, is refused" {
   expect "{ValidationError.negative_margin}" == "a margin can't be negative"
   expect "{ValidationError.not_one_loss_per_node}"
     == "there has to be one validation loss for each node"
+}
+
+test "a negative margin is named before the wrong number of losses" {
+  expect Sequence(seven_nodes()).choose([1, 1], -1) fails :negative_margin
 }
 
 test "the choice has the fewest leaves of those within the margin" (seed: Int, kind: Losses) {
