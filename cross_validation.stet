@@ -67,7 +67,7 @@ pub fn Sequence.cross_validate(
     == (are_usable(rows, folds) and allowance.numerator >= 0 and allowance.denominator >= 1)
   claim if fails error { error.is_true_of(rows, folds, allowance) }
   claim if fails :negative_allowance {
-    prices.is_negative(allowance.numerator, allowance.denominator)
+    fractions.is_negative(allowance.numerator, allowance.denominator)
   }
 
   claim if succeeds { @are_scores(result.scores, rows, folds) }

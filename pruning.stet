@@ -10,6 +10,7 @@ part by_share, cross_validation, laws, proofs/by_share, proofs/cross_validation
 
 import big { Integer }
 import ./core/estimates { Estimate }
+import ./core/fractions
 import ./core/links
 import ./core/matching
 import ./core/prices

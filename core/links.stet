@@ -7,7 +7,8 @@
 
 part proofs/links, proofs/bulk
 
-import ./prices { Price, fractions_chain, is_under }
+import ./fractions
+import ./prices { Price, is_under }
 import ./savings { are_collapse_prices, best_saving, net_gain, saving_of_split }
 import ./trees { Tree }
 
@@ -187,7 +188,7 @@ fn add_split(edit links: Heap<Link>, split_gain: i128, split_leaves: Size) -> Pr
   }
 
   push(edit links, link)
-  if extra_leaves == 0 { none } else { prices.in_lowest_terms(gain, extra_leaves) }
+  if extra_leaves == 0 { none } else { prices.price_from_terms(gain, extra_leaves) }
 }
 
 // The smaller heap moves into the larger, or a deep tree would take quadratic time.
@@ -234,7 +235,7 @@ fn outlasts(a: Link, b: Link) -> Bool {
   claim never panics
 
   if b.extra_leaves == 0 { return false }
-  a.extra_leaves == 0 or prices.is_less(b.gain, b.extra_leaves, a.gain, a.extra_leaves)
+  a.extra_leaves == 0 or fractions.is_less(b.gain, b.extra_leaves, a.gain, a.extra_leaves)
 }
 
 // Here none is above every price.

@@ -2,6 +2,7 @@
 
 part proofs/matching
 
+import ./fractions
 import ./prices { Price, is_under }
 import ./products { product, square, squared, wide_product }
 import ./schedules { Schedule }

@@ -1,6 +1,6 @@
 // Prices, as exact fractions.
 
-part proofs/prices
+import ./fractions { are_coprime, is_negative }
 
 // What one leaf costs, in units of loss. It's kept in lowest terms, so `==` compares values. The
 // numerator is wide because it can be a sum of many losses.
@@ -11,9 +11,7 @@ pub type Price { pub readonly numerator: i128, pub readonly denominator: Int }
 pub Price is Equal
 
 pub Price is Shown {
-  fn text(self) -> Text {
-    if @denominator == 1 { "{@numerator}" } else { "{@numerator}/{@denominator}" }
-  }
+  fn text(self) -> Text { fractions.to_text(@numerator, @denominator) }
 }
 
 pub type PriceError = negative_numerator | denominator_not_positive
@@ -45,7 +43,7 @@ pub fn Price.new(numerator: i128, denominator: Int = 1) -> Price fails PriceErro
 
   if denominator <= 0 { fail :denominator_not_positive }
   if numerator < 0 { fail :negative_numerator }
-  in_lowest_terms(numerator, denominator)
+  price_from_terms(numerator, denominator)
 }
 
 pub fn Price.zero() -> Price { Price { numerator: 0, denominator: 1 } }
@@ -54,36 +52,16 @@ pub fn Price.is_below(self, other: Price) -> Bool {
   claim result == (@numerator * other.denominator < other.numerator * @denominator)
   claim never panics
 
-  is_less(@numerator, @denominator, other.numerator, other.denominator)
+  fractions.is_less(@numerator, @denominator, other.numerator, other.denominator)
 }
 
-pub fn in_lowest_terms(numerator: i128, denominator: Int) -> Price {
+// This is `Price.new` for terms that are known to be valid.
+pub fn price_from_terms(numerator: i128, denominator: Int) -> Price {
   require numerator >= 0, denominator > 0
   claim result.numerator * denominator == numerator * result.denominator
 
-  divisor = denominator.gcd(Int(numerator % denominator))
-  proof dividing_leaves_coprime(numerator, denominator, divisor)
-  Price { numerator: numerator / divisor, denominator: denominator / divisor }
-}
-
-// Whether a / b is less than c / d.
-pub fn is_less(a: i128, b: Int, c: i128, d: Int) -> Bool {
-  require a >= 0, b > 0, c >= 0, d > 0
-  claim result == (a * d < c * b)
-
-  if a <= Int.max_value() and c <= Int.max_value() { return a * d < c * b }
-
-  // Those products might not fit, so compare the whole parts first, and then what's left over.
-  if a / b != c / d { return a / b < c / d }
-  (a % b) * d < (c % d) * b
-}
-
-// Whether a / b has a value, and it's below 0. No other fraction may be refused as negative.
-pub spec fn is_negative(a: Int, b: Int) -> Bool { a * b < 0 }
-
-// Whether no number above 1 divides both a and b, where b is positive.
-pub spec fn are_coprime(a: Int, b: Int) -> Bool {
-  every divisor in 2..=b { a % divisor != 0 or b % divisor != 0 }
+  (top, bottom) = fractions.lowest_terms(numerator, denominator)
+  Price { numerator: top, denominator: Int(bottom) }
 }
 
 // Whether a price is below a limit, where none is above every price.
@@ -92,19 +70,14 @@ pub spec fn is_under(price: Price, limit: Price?) -> Bool {
   price.numerator * top.denominator < top.numerator * price.denominator
 }
 
-// Cross-multiplying orders fractions, even if a denominator is 0.
-pub proof fn fractions_chain(a: Int, b: Int, c: Int, d: Int, e: Int, f: Int) {
-  require a >= 0, b >= 0, c >= 0, d >= 0, e >= 0, f >= 0, c + d > 0
-  claim if a * d < c * b and c * f <= e * d and e + f > 0 { a * f < e * b }
-  claim if a * d <= c * b and c * f < e * d and a + b > 0 { a * f < e * b }
+// Whether two prices are the same fraction.
+pub spec fn is_same(a: Price, b: Price) -> Bool {
+  a.numerator * b.denominator == b.numerator * a.denominator
 }
 
 // Two prices are `==` just if they're the same fraction.
 pub proof fn equal_values_are_equal(a: Price, b: Price) {
-  claim (a == b) == (a.numerator * b.denominator == b.numerator * a.denominator)
+  claim (a == b) == is_same(a, b)
 
-  if a.numerator * b.denominator == b.numerator * a.denominator {
-    lowest_terms_are_least(a.numerator, a.denominator, b.numerator, b.denominator)
-    lowest_terms_are_least(b.numerator, b.denominator, a.numerator, a.denominator)
-  }
+  fractions.lowest_terms_are_unique(a.numerator, a.denominator, b.numerator, b.denominator)
 }

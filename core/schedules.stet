@@ -2,7 +2,7 @@
 
 part proofs/schedules
 
-import ./prices { Price, is_under }
+import ./prices { Price, is_same, is_under }
 import ./prunings { leaf_total, leaf_total_telescopes, roles_at, roles_follow }
 import ./savings { are_collapse_prices }
 import ./trees { Tree, gain_is_bounded, gains_fit, max_total }
@@ -41,10 +41,6 @@ pub spec fn Schedule.matches(self, collapse_prices: [Price?]) -> Bool {
         none => end == @starts.size
       }
     }
-}
-
-spec fn is_same(a: Price, b: Price) -> Bool {
-  a.numerator * b.denominator == b.numerator * a.denominator
 }
 
 pub fn Schedule.new(collapse_prices: [Price?]) -> Schedule {

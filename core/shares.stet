@@ -1,7 +1,8 @@
 // Prices as shares of the root's loss, which those who prune decision trees call the complexity
 // parameter.
 
-import ./prices { Price, are_coprime, is_negative }
+import ./fractions { are_coprime, is_negative }
+import ./prices { Price }
 import ./products { wide_product }
 
 // It's kept in lowest terms, so `==` compares values. The denominator is wider than a price's,
@@ -13,9 +14,7 @@ pub type Share { pub readonly numerator: i128, pub readonly denominator: i128 }
 pub Share is Equal
 
 pub Share is Shown {
-  fn text(self) -> Text {
-    if @denominator == 1 { "{@numerator}" } else { "{@numerator}/{@denominator}" }
-  }
+  fn text(self) -> Text { fractions.to_text(@numerator, @denominator) }
 }
 
 pub type ShareError = negative_share | denominator_not_positive
@@ -47,7 +46,7 @@ pub fn Share.new(numerator: i128, denominator: i128 = 1) -> Share fails ShareErr
 
   if denominator <= 0 { fail :denominator_not_positive }
   if numerator < 0 { fail :negative_share }
-  in_lowest_terms(numerator, denominator)
+  share_from_terms(numerator, denominator)
 }
 
 pub fn Share.zero() -> Share { Share { numerator: 0, denominator: 1 } }
@@ -56,8 +55,7 @@ pub fn Share.is_below(self, other: Share) -> Bool {
   claim result == (@numerator * other.denominator < other.numerator * @denominator)
   claim never panics
 
-  scaled = wide_product(@numerator, other.denominator)
-  scaled.compare(wide_product(other.numerator, @denominator)) < 0
+  fractions.is_less_wide(@numerator, @denominator, other.numerator, other.denominator)
 }
 
 // The share of a loss that a price is.
@@ -65,7 +63,7 @@ pub fn share_of(price: Price, loss: Int) -> Share {
   require loss > 0
   claim result.is_exactly(price, loss)
 
-  in_lowest_terms(price.numerator, i128(loss) * price.denominator)
+  share_from_terms(price.numerator, i128(loss) * price.denominator)
 }
 
 // Whether a share of a loss is at least `price`.
@@ -84,51 +82,19 @@ pub spec fn Share.is_at_least(self, price: Price, loss: Int) -> Bool {
   price.numerator * @denominator <= @numerator * loss * price.denominator
 }
 
-fn in_lowest_terms(numerator: i128, denominator: i128) -> Share {
+// This is `Share.new` for terms that are known to be valid.
+fn share_from_terms(numerator: i128, denominator: i128) -> Share {
   require numerator >= 0, denominator > 0
   claim result.numerator * denominator == numerator * result.denominator
 
-  divisor = wide_gcd(numerator, denominator)
-  proof prices.dividing_leaves_coprime(numerator, denominator, divisor)
-  Share { numerator: numerator / divisor, denominator: denominator / divisor }
+  (top, bottom) = fractions.lowest_terms(numerator, denominator)
+  Share { numerator: top, denominator: bottom }
 }
 
-// An i128 has no `gcd`.
-fn wide_gcd(a: i128, b: i128) -> i128 {
-  require a >= 0, b > 0
-  claim result > 0
-  claim every d: i128 {
-    if d > 0 { (result % d == 0) == (b % d == 0 and a % b % d == 0) }
-  }
-
-  var divisor = b, rest = a % b
-  while rest > 0 {
-    invariant every d: i128 {
-      if d > 0 {
-        (divisor % d == 0 and rest % d == 0) == (b % d == 0 and a % b % d == 0)
-      }
-    }
-
-    decreases rest
-
-    prove every d: i128 {
-      if d > 0 and rest % d == 0 { (divisor % d == 0) == (divisor % rest % d == 0) }
-    } by {
-      prices.divides_remainder(divisor, rest, d)
-    }
-
-    (divisor, rest) = (rest, divisor % rest)
-  }
-
-  divisor
-}
-
-// Two shares are `==` just if they're the same fraction.
+// Two shares are `==` just if they're the same fraction. Each type has its own `==`, so this is
+// claimed of a share as well as of a price.
 pub proof fn equal_values_are_equal(a: Share, b: Share) {
   claim (a == b) == (a.numerator * b.denominator == b.numerator * a.denominator)
 
-  if a.numerator * b.denominator == b.numerator * a.denominator {
-    prices.lowest_terms_are_least(a.numerator, a.denominator, b.numerator, b.denominator)
-    prices.lowest_terms_are_least(b.numerator, b.denominator, a.numerator, a.denominator)
-  }
+  fractions.lowest_terms_are_unique(a.numerator, a.denominator, b.numerator, b.denominator)
 }

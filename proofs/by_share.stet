@@ -24,7 +24,7 @@ proof fn best_throughout_stage(sequence: Sequence, at: Int, share: Share, rival:
   if leaves_saved > 0 and extra_loss * bottom <= leaves_saved * top {
     leaf_total_fits(sequence, roles)
     leaf_total_fits(sequence, rival)
-    spec level = prices.in_lowest_terms(extra_loss, leaves_saved)
+    spec level = prices.price_from_terms(extra_loss, leaves_saved)
     prove not level.is_below(start)
     prove level.numerator * bottom <= top * level.denominator
     prove at + 1 == sequence.stages.size or level.is_below(sequence.stages[at + 1].price)
@@ -80,7 +80,7 @@ proof fn in_one_stage(sequence: Sequence, share: Share, at: Int, other: Int) {
     spec end = sequence.stages[min(at, other) + 1].price
     spec start = sequence.stages[max(at, other)].price
     prove not start.is_below(end)
-    prices.fractions_chain(
+    fractions.order_is_transitive(
       share.numerator * sequence.root_loss(),
       share.denominator,
       end.numerator,

@@ -12,7 +12,7 @@ proof fn weaker_saves_nothing(strong: Link, weak: Link, price: Price) {
   require not lasts_longer(weak, strong)
   claim strong.saving(price) > 0 or weak.saving(price) == 0
 
-  fractions_chain(
+  fractions.order_is_transitive(
     price.numerator, price.denominator, weak.gain, weak.extra_leaves, strong.gain,
     strong.extra_leaves,
   )
@@ -40,7 +40,7 @@ proof fn go_together(gain: Int, extra_leaves: Int, strongest: Link, links: [Link
   } by {
     weaker_save_nothing(strongest, links, price)
     if gain > 0 {
-      fractions_chain(
+      fractions.order_is_transitive(
         price.numerator, price.denominator, gain, extra_leaves, strongest.gain,
         strongest.extra_leaves,
       )

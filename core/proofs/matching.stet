@@ -16,7 +16,7 @@ proof fn stays_reached(
   }
 
   // The start is at most the earlier typical price, which is at most this one.
-  order_chains(
+  fractions.order_is_transitive(
     squared(start.numerator * main_rows),
     squared(start.denominator * fold_rows),
     before.numerator * low.numerator,
@@ -44,7 +44,7 @@ proof fn lower_is_reached(
     squared(start.numerator * lower.denominator),
     squared(main_rows * fold_rows),
   )
-  order_chains(
+  fractions.order_is_transitive(
     squared(lower.numerator * main_rows),
     squared(lower.denominator * fold_rows),
     squared(start.numerator * main_rows),
@@ -64,12 +64,6 @@ proof fn squaring_keeps_order(a: Int, b: Int) {
   claim squared(a) <= squared(b)
 }
 
-// If a / b <= c / d <= e / f, then a / b <= e / f.
-proof fn order_chains(a: Int, b: Int, c: Int, d: Int, e: Int, f: Int) {
-  require b >= 0, d > 0, f >= 0
-  claim if a * d <= b * c and c * f <= d * e { a * f <= b * e }
-}
-
 // If `price` is the scaled typical price, then just the starts up to it are reached.
 pub proof fn reached_up_to_typical(
   start: Price,
@@ -87,7 +81,7 @@ pub proof fn reached_up_to_typical(
   if not is_under(price, start) {
     lower_is_reached(start, price, fold_rows, low, high, main_rows)
   } else if is_reached(start, fold_rows, low, high, main_rows) {
-    order_chains(
+    fractions.order_is_transitive(
       squared(start.numerator * main_rows),
       squared(start.denominator * fold_rows),
       low.numerator * high.numerator,

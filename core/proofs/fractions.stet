@@ -1,8 +1,8 @@
 // Why dividing by the greatest common divisor gives lowest terms, and why those are unique.
 
-part of prices
+part of fractions
 
-pub proof fn dividing_leaves_coprime(a: Int, b: Int, greatest: Int) {
+proof fn dividing_leaves_coprime(a: Int, b: Int, greatest: Int) {
   require a >= 0, 0 < b <= i128.max_value(), greatest > 0, b % greatest == 0, a % b % greatest == 0
   require every d: i128 {
     if d > 0 and b % d == 0 and a % b % d == 0 { greatest % d == 0 }
@@ -19,7 +19,7 @@ pub proof fn dividing_leaves_coprime(a: Int, b: Int, greatest: Int) {
   }
 }
 
-pub proof fn divides_remainder(a: Int, b: Int, d: Int) {
+proof fn divides_remainder(a: Int, b: Int, d: Int) {
   require a >= 0, b > 0, d > 0, b % d == 0
   claim (a % d == 0) == (a % b % d == 0)
 }
@@ -30,7 +30,7 @@ proof fn divides_twice(a: Int, first: Int, second: Int) {
 }
 
 // If a / b is in lowest terms, then no equal fraction has a smaller denominator.
-pub proof fn lowest_terms_are_least(a: Int, b: Int, c: Int, d: Int) {
+proof fn lowest_terms_are_least(a: Int, b: Int, c: Int, d: Int) {
   require a >= 0, b > 0, c >= 0, d > 0, are_coprime(a, b), a * d == c * b
   claim b <= d
 
