@@ -130,7 +130,7 @@ fn main() {
 | `matches` | The stage's match in each fold, in your order. That's the fold's best stage at the typical price √(this stage's price × the next one's), times the fold's training rows over the main tree's. On a boundary it's the smaller tree. The last stage matches each fold's last. |
 | `fold_losses` | For each fold, the sum of the held-out losses over the match's leaves. |
 | `total` | The sum of those. It's a `big.Integer`, since there's no limit on the folds. It prints as a number, and has `to_int()` and `to_float()`. |
-| `standard_error` | The total's standard error, as an approximate F64. With K folds, its square is K/(K−1) times the sum of (loss − share)², where the folds share the total by their held-out rows. |
+| `standard_error` | The total's standard error, as an approximate F64. With K folds, its square is K/(K−1) times the sum of (loss − portion)², where a fold's portion is the total times its held-out rows, over all the held-out rows. |
 
 `best` is the smallest of the stages with the least total. The choice, `stage`, is the smallest whose total is above the best's by at most `allowance` of the best's standard errors, or by one if you give no allowance. `pruning` and `total` are the choice's.
 

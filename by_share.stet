@@ -72,7 +72,7 @@ fn Sequence.find_stage(self, share: Share, root_loss: Int) -> Size {
     decreases high - low
 
     middle = (low + high) / 2
-    if shares.reaches(share, root_loss, @stages[middle].price) {
+    if shares.decide_is_at_least(share, @stages[middle].price, root_loss) {
       low = middle
     } else {
       high = middle

@@ -290,7 +290,8 @@ pub spec fn Sequence.is_best(self, best: Int, rows: Int, folds: [Fold]) -> Bool 
 
 pub spec fn all_held_out(folds: [Fold]) -> Int { folds.sum(fold => fold.held_out_rows) }
 
-// The sum over the folds of (loss - share)², multiplied by the square of `all_held_out`.
+// The sum over the folds of (loss - portion)², multiplied by the square of `all_held_out`. A
+// fold's portion is the total times its held-out rows, over `all_held_out`.
 pub spec fn Sequence.scatter(self, at: Int, rows: Int, folds: [Fold]) -> Int {
   require 0 <= at < @stages.size
 
@@ -303,7 +304,7 @@ pub spec fn Sequence.scatter(self, at: Int, rows: Int, folds: [Fold]) -> Int {
 }
 
 // Whether a stage's total is within the allowance of the best's. With K folds, the square of the
-// best's standard error is K / (K - 1) times the sum of (loss - share)².
+// best's standard error is K / (K - 1) times the sum of (loss - portion)².
 pub spec fn Sequence.is_allowed(
   self,
   at: Int,

@@ -54,7 +54,7 @@ pub type Sequence {
   schedule: Schedule,
 }
   claim are_collapse_prices(@collapse_prices, @tree, @losses)
-    and @schedule.matches(@collapse_prices)
+    and @schedule.agrees_with(@collapse_prices)
   claim @stages.size == @schedule.starts.size
   claim every at, stage in @stages {
     spec roles = roles_at(@tree.parents, @collapse_prices, stage.price)
@@ -78,7 +78,7 @@ pub fn Sequence.new(nodes: [Node]) -> Sequence fails TreeError {
 
   tree = Tree(nodes.map(node => node.parent))
   losses = nodes.map(node => node.loss)
-  collapse_prices = links.collapse_prices(tree, losses)
+  collapse_prices = links.find_collapse_prices(tree, losses)
   schedule = Schedule(collapse_prices)
   proof schedules.leaf_counts_fit(schedule, tree, losses, collapse_prices)
   stages = list_stages(tree, losses, schedule)

@@ -1,4 +1,7 @@
 // The total of some folds' losses, its standard error, and which totals are near enough to it.
+//
+// A fold's portion is the total times the fold's held-out rows, over all the held-out rows. The
+// standard error comes from how far each fold's loss is from its portion.
 
 import big { Integer }
 import ./products { product, square, squared, wide_product }
@@ -20,7 +23,7 @@ pub fn Estimate.new(losses: [i128], rows: [Int]) -> Estimate {
     total = total.add(Integer.from_i128(loss))
   }
 
-  // Each loss and share is multiplied by `all_rows`, which makes the share a whole number.
+  // Each loss and portion is multiplied by `all_rows`, which makes the portion a whole number.
   all_rows = rows.sum(count => i128(count))
   var squares = Integer.from_int(0)
   for at, loss in losses {
@@ -59,7 +62,7 @@ pub fn Estimate.allows(self, total: Integer, allowance: Allowance) -> Bool {
   excess.compare(@numerator.mul_int(allowance.numerator).mul_int(allowance.numerator)) <= 0
 }
 
-// The sum of (loss - share)², multiplied by the square of the rows' sum.
+// The sum of (loss - portion)², multiplied by the square of the rows' sum.
 pub spec fn scatter(losses: [Int], rows: [Int]) -> Int {
   require losses.size == rows.size
 

@@ -18,58 +18,62 @@ type Link { gain: i128, extra_leaves: Size } where gain > 0
 
 // Returns the lowest price at which each node isn't split, whether it collapses itself or goes with
 // an ancestor. That's none if it's split at every price.
-pub fn collapse_prices(tree: Tree, losses: [Int]) -> List<Price?> {
+pub fn find_collapse_prices(tree: Tree, losses: [Int]) -> List<Price?> {
   require losses.size == tree.size()
   claim are_collapse_prices(result, tree, losses)
 
-  var found = branch_prices(tree, losses)
+  var collapse_prices = find_branch_prices(tree, losses)
   for at, id in tree.top_down {
-    invariant every node in 0..found.size {
+    invariant every node in 0..collapse_prices.size {
       every price: Price {
-        is_under(price, found[node])
+        is_under(price, collapse_prices[node])
           == (best_saving(tree, losses, price, node) > 0
             and if tree.ranks[node] < at and tree.parents[node] is some(parent) {
-              is_under(price, found[parent])
+              is_under(price, collapse_prices[parent])
             } else {
               true
             })
       }
     }
 
-    if tree.parents[id] is some(parent) { found[id] = lower_of(found[id], found[parent]) }
+    if tree.parents[id] is some(parent) {
+      collapse_prices[id] = lower_of(collapse_prices[id], collapse_prices[parent])
+    }
   }
 
-  found
+  collapse_prices
 }
 
-// Returns the price at which each node would collapse if it were the root.
-fn branch_prices(tree: Tree, losses: [Int]) -> List<Price?> {
+// Returns each node's branch price, at which it would collapse if it were the root.
+fn find_branch_prices(tree: Tree, losses: [Int]) -> List<Price?> {
   require losses.size == tree.size()
   claim result.size == tree.size()
-  claim every id, limit in result {
+  claim every id, branch_price in result {
     every price: Price {
-      is_under(price, limit) == (best_saving(tree, losses, price, id) > 0)
+      is_under(price, branch_price) == (best_saving(tree, losses, price, id) > 0)
     }
   }
 
-  var found = List.filled(tree.size(), some(Price.zero()))
+  var branch_prices = List.filled(tree.size(), some(Price.zero()))
   var links_in = List.filled(tree.size(), Heap<Link>())
   for at, id in reverse tree.top_down {
-    invariant found.size == tree.size() and links_in.size == tree.size()
+    invariant branch_prices.size == tree.size() and links_in.size == tree.size()
     invariant every links in links_in { is_heap(links.items(), outlasts) }
-    invariant every node in 0..found.size {
-      if tree.ranks[node] < at { found[node] == Price.zero() and links_in[node].size == 0 }
+    invariant every node in 0..branch_prices.size {
+      if tree.ranks[node] < at {
+        branch_prices[node] == Price.zero() and links_in[node].size == 0
+      }
     }
 
-    invariant every node in 0..found.size {
+    invariant every node in 0..branch_prices.size {
       every price: Price {
         if tree.ranks[node] >= at {
-          is_under(price, found[node]) == (best_saving(tree, losses, price, node) > 0)
+          is_under(price, branch_prices[node]) == (best_saving(tree, losses, price, node) > 0)
         }
       }
     }
 
-    invariant every node in 0..found.size {
+    invariant every node in 0..branch_prices.size {
       every price: Price {
         if tree.ranks[node] >= at
             and tree.parents[node] is some(parent)
@@ -87,7 +91,7 @@ fn branch_prices(tree: Tree, losses: [Int]) -> List<Price?> {
     if children.is_empty() { continue }
 
     var links = take_links(edit links_in, children)
-    found[id] = add_split(edit links, tree.split_gain(losses, id), children.size - 1)
+    branch_prices[id] = add_split(edit links, tree.split_gain(losses, id), children.size - 1)
     prove every price: Price {
       total_saving(links.items(), price) == best_saving(tree, losses, price, id)
     } by {
@@ -97,7 +101,7 @@ fn branch_prices(tree: Tree, losses: [Int]) -> List<Price?> {
     links_in[id] = links
   }
 
-  found
+  branch_prices
 }
 
 // Moves the links of some branches into one heap.

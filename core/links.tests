@@ -1,6 +1,6 @@
 fn prices_of(parents: [Int?], losses: [Int]) -> Text {
-  collapse_prices(Tree(parents), losses)
-    .map(found => if found is some(price) { "{price}" } else { "never" })
+  find_collapse_prices(Tree(parents), losses)
+    .map(collapse_price => if collapse_price is some(price) { "{price}" } else { "never" })
     .join(" ")
 }
 

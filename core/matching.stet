@@ -41,7 +41,8 @@ pub fn match_stages(main: Schedule, main_rows: Int, fold: Schedule, fold_rows: I
       )
     }
 
-    while matched < last and reaches(low, high, main_rows, fold.starts[matched + 1], fold_rows) {
+    while matched < last
+        and decide_is_reached(fold.starts[matched + 1], fold_rows, low, high, main_rows) {
       // The walk only enters a stage that starts at or below the typical price.
       invariant matched <= last
         and is_reached(fold.starts[matched], fold_rows, low, high, main_rows)
@@ -72,7 +73,13 @@ pub fn match_stages(main: Schedule, main_rows: Int, fold: Schedule, fold_rows: I
 
 // Whether √(low × high) × fold_rows / main_rows is at least `start`. Both sides are squared and
 // multiplied by their denominators, so that nothing is rounded.
-fn reaches(low: Price, high: Price, main_rows: Int, start: Price, fold_rows: Int) -> Bool {
+fn decide_is_reached(
+  start: Price,
+  fold_rows: Int,
+  low: Price,
+  high: Price,
+  main_rows: Int,
+) -> Bool {
   claim result == is_reached(start, fold_rows, low, high, main_rows)
 
   typical = product(

@@ -3,7 +3,7 @@ fn starting_at(starts: [Price]) -> Schedule { Schedule(starts.map(start => some(
 
 fn whole(starts: [i128]) -> Schedule { starting_at(starts.map(start => Price(start))) }
 
-test "a typical price is scaled by the fold's share of the rows" {
+test "a typical price is scaled by the fold's rows over the main tree's" {
   // The typical prices are 0, 4 and 20.
   main = whole([2, 8, 50])
   fold = whole([1, 3, 5, 15, 30, 99])

@@ -64,10 +64,10 @@ pub fn price_from_terms(numerator: i128, denominator: Int) -> Price {
   Price { numerator: top, denominator: Int(bottom) }
 }
 
-// Whether a price is below a limit, where none is above every price.
-pub spec fn is_under(price: Price, limit: Price?) -> Bool {
-  top = limit else return true
-  price.numerator * top.denominator < top.numerator * price.denominator
+// Whether a price is below another, where none is above every price.
+pub spec fn is_under(price: Price, other: Price?) -> Bool {
+  finite = other else return true
+  price.numerator * finite.denominator < finite.numerator * price.denominator
 }
 
 // Whether two prices are the same fraction.

@@ -111,6 +111,6 @@ fn role_at(tree: Tree, collapse_prices: [Price?], price: Price, id: Size) -> Rol
 fn survives(collapse_price: Price?, price: Price) -> Bool {
   claim result == is_under(price, collapse_price)
 
-  limit = collapse_price else return true
-  price.is_below(limit)
+  finite = collapse_price else return true
+  price.is_below(finite)
 }

@@ -60,15 +60,15 @@ proof fn children_saving_is_a_sum(tree: Tree, losses: [Int], price: Price, id: I
 
 // A node is split at just those prices at which its parent is split and its own branch saves
 // something.
-pub spec fn are_collapse_prices(limits: [Price?], tree: Tree, losses: [Int]) -> Bool {
-  limits.size == tree.parents.size
+pub spec fn are_collapse_prices(collapse_prices: [Price?], tree: Tree, losses: [Int]) -> Bool {
+  collapse_prices.size == tree.parents.size
     and losses.size == tree.parents.size
-    and every id in 0..limits.size {
+    and every id in 0..collapse_prices.size {
       every price: Price {
-        is_under(price, limits[id])
+        is_under(price, collapse_prices[id])
           == (best_saving(tree, losses, price, id) > 0
             and if tree.parents[id] is some(parent) {
-              is_under(price, limits[parent])
+              is_under(price, collapse_prices[parent])
             } else {
               true
             })

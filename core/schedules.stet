@@ -32,22 +32,22 @@ pub spec fn Schedule.is_in_stage(self, price: Price, stage: Int) -> Bool {
 
 // Each node ends in the stage that starts at its collapse price, and some node ends in each stage
 // after the first.
-pub spec fn Schedule.matches(self, collapse_prices: [Price?]) -> Bool {
+pub spec fn Schedule.agrees_with(self, collapse_prices: [Price?]) -> Bool {
   (every stage in 1..@starts.size { @ends.has(stage) })
     and @ends.size == collapse_prices.size
     and every id, end in @ends {
       match collapse_prices[id] {
-        some(limit) => end < @starts.size and is_same(@starts[end], limit)
+        some(price) => end < @starts.size and is_same(@starts[end], price)
         none => end == @starts.size
       }
     }
 }
 
 pub fn Schedule.new(collapse_prices: [Price?]) -> Schedule {
-  claim result.matches(collapse_prices)
+  claim result.agrees_with(collapse_prices)
 
   starts = distinct_prices(collapse_prices)
-  ends: List<Size> = collapse_prices.map(found => match found {
+  ends: List<Size> = collapse_prices.map(collapse_price => match collapse_price {
     some(price) => stage_starting_at(starts, price)
     none => starts.size
   })
@@ -66,27 +66,27 @@ fn stage_starting_at(starts: [Price], price: Price) -> Size {
 fn distinct_prices(collapse_prices: [Price?]) -> List<Price> {
   claim are_rising(result)
   claim every at in 1..result.size { collapse_prices.has(result[at]) }
-  claim every limit in collapse_prices {
-    if limit is some(price) {
+  claim every collapse_price in collapse_prices {
+    if collapse_price is some(price) {
       any start in result { is_same(start, price) }
     }
   }
 
-  var found = List<Price>()
+  var above_zero = List<Price>()
   for at, collapse_price in collapse_prices {
-    invariant every price in found { collapse_prices.has(price) }
-    invariant every limit in collapse_prices[..at] {
-      if limit is some(price) { price.numerator == 0 or found.has(price) }
+    invariant every price in above_zero { collapse_prices.has(price) }
+    invariant every done in collapse_prices[..at] {
+      if done is some(price) { price.numerator == 0 or above_zero.has(price) }
     }
 
-    if collapse_price is some(price) and price.numerator > 0 { found.push(price) }
+    if collapse_price is some(price) and price.numerator > 0 { above_zero.push(price) }
   }
 
-  found.sort_with((a, b) => a.is_below(b))
+  above_zero.sort_with((a, b) => a.is_below(b))
   var starts: List<Price> = [Price.zero()]
-  for at, price in found {
-    invariant every later in found[at..] { not is_under(later, starts[starts.size - 1]) }
-    invariant every done in found[..at] {
+  for at, price in above_zero {
+    invariant every later in above_zero[at..] { not is_under(later, starts[starts.size - 1]) }
+    invariant every done in above_zero[..at] {
       any start in starts { is_same(start, done) }
     }
 

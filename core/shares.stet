@@ -67,7 +67,7 @@ pub fn share_of(price: Price, loss: Int) -> Share {
 }
 
 // Whether a share of a loss is at least `price`.
-pub fn reaches(share: Share, loss: Int, price: Price) -> Bool {
+pub fn decide_is_at_least(share: Share, price: Price, loss: Int) -> Bool {
   claim result == share.is_at_least(price, loss)
 
   scaled = wide_product(share.numerator, i128(loss) * price.denominator)

@@ -38,7 +38,7 @@ test "each stage gets its matches, their losses, the total and its standard erro
   ]
 }
 
-test "a fold's share of the total goes by the rows that it held out" {
+test "a fold's portion of the total goes by the rows that it held out" {
   folds = [fold(stump(5), 30, 10, [4, 1, 2]), fold(stump(5), 10, 30, [9, 4, 5])]
   found = Sequence(stump(10)).cross_validate(40, folds)
   expect lines(found) == ["[0, 0]; [3, 9]; 12; 0.000000", "[1, 1]; [4, 9]; 13; 1.500000"]

@@ -68,8 +68,8 @@ fn row_of(main: [Step], rows: Int, folds: [PlainFold], at: Size) -> Row {
   all_rows = folds.sum(fold => i128(fold.held_out_rows))
   var squares = Ratio(0)
   for position, fold in folds {
-    minus_share = Ratio(-total).times(Ratio(fold.held_out_rows, all_rows))
-    squares = squares.plus(Ratio(losses[position]).plus(minus_share).squared())
+    minus_portion = Ratio(-total).times(Ratio(fold.held_out_rows, all_rows))
+    squares = squares.plus(Ratio(losses[position]).plus(minus_portion).squared())
   }
 
   Row { matches, losses, total, squared_error: squares.times(Ratio(folds.size, folds.size - 1)) }

@@ -8,13 +8,13 @@ part of prunings
 pub proof fn is_smallest_of_cheapest(
   tree: Tree,
   losses: [Int],
-  limits: [Price?],
+  collapse_prices: [Price?],
   price: Price,
   roles: [Role],
   rival: [Role],
 ) {
-  require are_collapse_prices(limits, tree, losses)
-  require follows(roles, tree.parents, limits, price), is_pruning(rival, tree.parents)
+  require are_collapse_prices(collapse_prices, tree, losses)
+  require follows(roles, tree.parents, collapse_prices, price), is_pruning(rival, tree.parents)
   claim cost(roles, losses, price) <= cost(rival, losses, price)
   claim if cost(roles, losses, price) == cost(rival, losses, price) { is_within(roles, rival) }
 
@@ -41,15 +41,25 @@ pub proof fn is_smallest_of_cheapest(
   }
 }
 
-pub proof fn roles_follow(tree: Tree, losses: [Int], limits: [Price?], price: Price) {
-  require are_collapse_prices(limits, tree, losses)
-  claim follows(roles_at(tree.parents, limits, price), tree.parents, limits, price)
+pub proof fn roles_follow(tree: Tree, losses: [Int], collapse_prices: [Price?], price: Price) {
+  require are_collapse_prices(collapse_prices, tree, losses)
+  claim follows(
+    roles_at(tree.parents, collapse_prices, price),
+    tree.parents,
+    collapse_prices,
+    price,
+  )
 }
 
-pub proof fn shrinks_as_price_rises(parents: [Int?], limits: [Price?], low: Price, high: Price) {
-  require limits.size == parents.size,
+pub proof fn shrinks_as_price_rises(
+  parents: [Int?],
+  collapse_prices: [Price?],
+  low: Price,
+  high: Price,
+) {
+  require collapse_prices.size == parents.size,
     low.numerator * high.denominator <= high.numerator * low.denominator
-  claim is_within(roles_at(parents, limits, high), roles_at(parents, limits, low))
+  claim is_within(roles_at(parents, collapse_prices, high), roles_at(parents, collapse_prices, low))
 }
 
 // A pruning that never stops where another one splits has all of the other's nodes.

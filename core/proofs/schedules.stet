@@ -8,8 +8,10 @@ pub proof fn splits_in_stage(
   price: Price,
   stage: Int,
 ) {
-  require schedule.matches(collapse_prices), schedule.is_in_stage(price, stage)
-  claim every id, limit in collapse_prices { is_under(price, limit) == (stage < schedule.ends[id]) }
+  require schedule.agrees_with(collapse_prices), schedule.is_in_stage(price, stage)
+  claim every id, collapse_price in collapse_prices {
+    is_under(price, collapse_price) == (stage < schedule.ends[id])
+  }
 }
 
 pub proof fn total_in_stage(
@@ -20,7 +22,7 @@ pub proof fn total_in_stage(
   values: [Int],
   stage: Int,
 ) {
-  require are_collapse_prices(collapse_prices, tree, losses), schedule.matches(collapse_prices)
+  require are_collapse_prices(collapse_prices, tree, losses), schedule.agrees_with(collapse_prices)
   require values.size == losses.size, 0 <= stage < schedule.starts.size
 
   spec roles = roles_at(tree.parents, collapse_prices, schedule.starts[stage])
@@ -40,7 +42,7 @@ pub proof fn new_leaf_collapses(
   stage: Int,
   id: Int,
 ) {
-  require are_collapse_prices(collapse_prices, tree, losses), schedule.matches(collapse_prices)
+  require are_collapse_prices(collapse_prices, tree, losses), schedule.agrees_with(collapse_prices)
   require 0 <= stage < schedule.starts.size, 0 <= id < losses.size
 
   spec role = roles_at(tree.parents, collapse_prices, schedule.starts[stage])[id]
@@ -67,7 +69,7 @@ pub proof fn some_node_collapses(
   collapse_prices: [Price?],
   stage: Int,
 ) {
-  require are_collapse_prices(collapse_prices, tree, losses), schedule.matches(collapse_prices)
+  require are_collapse_prices(collapse_prices, tree, losses), schedule.agrees_with(collapse_prices)
   require 0 < stage < schedule.starts.size
   claim schedule.collapsed_in(tree, stage).size > 0
 
@@ -84,7 +86,7 @@ proof fn top_collapses(
   collapse_prices: [Price?],
   id: Int,
 ) {
-  require are_collapse_prices(collapse_prices, tree, losses), schedule.matches(collapse_prices)
+  require are_collapse_prices(collapse_prices, tree, losses), schedule.agrees_with(collapse_prices)
   require 0 <= id < losses.size, 0 < schedule.ends[id] < schedule.starts.size
   decreases tree.ranks[id]
 
@@ -104,7 +106,7 @@ pub proof fn leaf_counts_fit(
   losses: [Int],
   collapse_prices: [Price?],
 ) {
-  require are_collapse_prices(collapse_prices, tree, losses), schedule.matches(collapse_prices)
+  require are_collapse_prices(collapse_prices, tree, losses), schedule.agrees_with(collapse_prices)
 
   spec ones = List.filled(tree.size(), 1)
   claim every stage in 0..schedule.starts.size {
