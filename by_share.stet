@@ -31,32 +31,17 @@ pub fn Sequence.at_share(self, share: Share) -> Pruning fails RootLossError {
     any at, stage in @stages { @is_in_stage(share, at) and result == @at(stage.price) }
   }
 
-  // No pruning is cheaper, and one that's as cheap has all of this one's nodes.
   claim if succeeds {
-    every rival: List<Role> {
-      if is_pruning(rival, @parents()) {
-        spec extra = @cost_at_share(rival, share) - @cost_at_share(result.roles, share)
-        extra > 0 or (extra == 0 and is_within(result.roles, rival))
-      }
-    }
+    is_smallest_of_cheapest(result.roles, @parents(), roles => @cost_at_share(roles, share))
   }
 
   root_loss = @losses[@tree.root()]
   if root_loss < 0 and share.numerator > 0 { fail :negative_root_loss }
 
   // That price may be too wide for a Price, but the start of its stage has the same pruning.
-  found = @find_stage(share, root_loss)
-  spec roles = @roles_at(@stages[found].price)
-  prove every rival: List<Role> {
-    if is_pruning(rival, @parents()) {
-      spec extra = @cost_at_share(rival, share) - @cost_at_share(roles, share)
-      extra > 0 or (extra == 0 and is_within(roles, rival))
-    }
-  } by {
-    best_throughout_stage(self, found, share, rival)
-  }
-
-  @at(@stages[found].price)
+  stage = @find_stage(share, root_loss)
+  proof best_throughout_stage(self, stage, share)
+  @at(@stages[stage].price)
 }
 
 // This is a binary search. A proof can't see through `partition_point` if its test allocates.

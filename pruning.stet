@@ -6,7 +6,7 @@ pub module
 must not panic
 must terminate
 
-part by_share, cross_validation, laws, proofs/by_share, proofs/cross_validation
+part by_share, cross_validation, laws, proofs/by_share, proofs/cross_validation, proofs/pruning
 
 import big { Integer }
 import ./core/estimates { Estimate }
@@ -15,7 +15,10 @@ import ./core/links
 import ./core/matching
 import ./core/prices
 import ./core/products { squared }
-import ./core/prunings { cost, is_pruning, is_within, leaf_total, leaves_of, roles_at }
+import ./core/prunings {
+  cost, is_preferred, is_pruning, is_smallest_of_cheapest, is_within, leaf_total, leaves_of,
+  roles_at,
+}
 import ./core/savings { are_collapse_prices }
 import ./core/schedules { Schedule }
 import ./core/shares
@@ -123,16 +126,12 @@ pub fn Sequence.at(self, price: Price) -> Pruning {
   claim result.roles == @roles_at(price) and is_pruning(result.roles, @parents())
   claim result.leaves == leaves_of(result.roles)
     and result.loss == leaf_total(result.roles, @training_losses())
-
-  // No pruning is cheaper, and one that's as cheap has all of this one's nodes.
-  claim every rival: List<Role> {
-    if is_pruning(rival, @parents()) {
-      spec extra =
-        cost(rival, @training_losses(), price) - cost(result.roles, @training_losses(), price)
-      extra > 0 or (extra == 0 and is_within(result.roles, rival))
-    }
-  } by {
-    prunings.is_smallest_of_cheapest(@tree, @losses, @collapse_prices, price, result.roles, rival)
+  claim is_smallest_of_cheapest(
+    result.roles,
+    @parents(),
+    roles => cost(roles, @training_losses(), price),
+  ) by {
+    best_at_price(self, price)
   }
 
   prunings.at_price(@tree, @losses, @collapse_prices, price)

@@ -47,6 +47,23 @@ pub spec fn is_within(smaller: [Role], larger: [Role]) -> Bool {
     and every id, role in smaller { role is :removed or larger[id] is not :removed }
 }
 
+// The package's main promise: no pruning is cheaper than this one, and one that's as cheap has all
+// of this one's nodes.
+pub spec fn is_smallest_of_cheapest(
+  roles: [Role],
+  parents: [Int?],
+  cost_of: fn([Role]) -> Int,
+) -> Bool {
+  every rival: List<Role> {
+    if is_pruning(rival, parents) { is_preferred(roles, rival, cost_of(rival) - cost_of(roles)) }
+  }
+}
+
+// That promise for one rival, which costs `extra` more.
+pub spec fn is_preferred(roles: [Role], rival: [Role], extra: Int) -> Bool {
+  extra > 0 or (extra == 0 and is_within(roles, rival))
+}
+
 // Whether the roles split each node just if the price is under its collapse price.
 pub spec fn follows(
   roles: [Role],

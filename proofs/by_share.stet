@@ -3,21 +3,50 @@
 
 part of pruning
 
-proof fn best_throughout_stage(sequence: Sequence, at: Int, share: Share, rival: [Role]) {
+proof fn best_throughout_stage(sequence: Sequence, at: Int, share: Share) {
+  require 0 <= at < sequence.stages.size, sequence.is_in_stage(share, at)
+
+  spec best = sequence.roles_at(sequence.stages[at].price)
+  claim is_smallest_of_cheapest(
+    best,
+    sequence.parents(),
+    roles => sequence.cost_at_share(roles, share),
+  )
+
+  prove every rival: List<Role> {
+    if is_pruning(rival, sequence.parents()) {
+      spec extra = sequence.cost_at_share(rival, share) - sequence.cost_at_share(best, share)
+      is_preferred(best, rival, extra)
+    }
+  } by {
+    preferred_throughout_stage(sequence, at, share, rival)
+  }
+}
+
+proof fn preferred_throughout_stage(sequence: Sequence, at: Int, share: Share, rival: List<Role>) {
   require 0 <= at < sequence.stages.size, sequence.is_in_stage(share, at)
   require is_pruning(rival, sequence.parents())
 
-  spec top = share.numerator * sequence.root_loss()
-  spec bottom = share.denominator
   spec start = sequence.stages[at].price
   spec roles = sequence.roles_at(start)
+  spec extra = sequence.cost_at_share(rival, share) - sequence.cost_at_share(roles, share)
+  claim is_preferred(roles, rival, extra)
+
+  spec top = share.numerator * sequence.root_loss()
+  spec bottom = share.denominator
   spec extra_loss = leaf_total(rival, sequence.losses) - leaf_total(roles, sequence.losses)
   spec leaves_saved = leaves_of(roles).size - leaves_of(rival).size
-  claim extra_loss * bottom > leaves_saved * top
-    or (extra_loss * bottom == leaves_saved * top and is_within(roles, rival))
+
+  // At any price, the rival's extra cost is its extra loss, less the price of the leaves it saves.
+  prove extra == extra_loss * bottom - leaves_saved * top
 
   // A rival that saves no leaves is no better at the start, and gains nothing as the price rises.
-  best_at_price(sequence, start, rival)
+  best_at_price(sequence, start)
+  prove is_preferred(roles, rival, extra_loss * start.denominator - leaves_saved * start.numerator)
+  if leaves_saved <= 0 {
+    prove extra * start.denominator
+      >= (extra_loss * start.denominator - leaves_saved * start.numerator) * bottom
+  }
 
   // One that saves some draws level at a fraction that does fit in a Price. If that were in this
   // stage, the rival would have all of the stage's nodes, and so couldn't have fewer leaves.
@@ -29,27 +58,10 @@ proof fn best_throughout_stage(sequence: Sequence, at: Int, share: Share, rival:
     prove level.numerator * bottom <= top * level.denominator
     prove at + 1 == sequence.stages.size or level.is_below(sequence.stages[at + 1].price)
     stages_are_complete(sequence, at, level)
-    best_at_price(sequence, level, rival)
+    best_at_price(sequence, level)
+    prove cost(rival, sequence.losses, level) == cost(roles, sequence.losses, level)
     prunings.within_has_fewer_leaves(sequence.tree, roles, rival)
   }
-}
-
-proof fn best_at_price(sequence: Sequence, price: Price, rival: [Role]) {
-  require is_pruning(rival, sequence.parents())
-
-  spec roles = sequence.roles_at(price)
-  spec extra_loss = leaf_total(rival, sequence.losses) - leaf_total(roles, sequence.losses)
-  spec leaves_saved = leaves_of(roles).size - leaves_of(rival).size
-  claim is_pruning(roles, sequence.parents())
-  claim extra_loss * price.denominator >= leaves_saved * price.numerator
-  claim if extra_loss * price.denominator == leaves_saved * price.numerator {
-    is_within(roles, rival)
-  }
-
-  prunings.roles_follow(sequence.tree, sequence.losses, sequence.collapse_prices, price)
-  prunings.is_smallest_of_cheapest(
-    sequence.tree, sequence.losses, sequence.collapse_prices, price, roles, rival,
-  )
 }
 
 proof fn leaf_total_fits(sequence: Sequence, roles: [Role]) {

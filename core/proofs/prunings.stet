@@ -5,7 +5,7 @@
 
 part of prunings
 
-pub proof fn is_smallest_of_cheapest(
+pub proof fn following_is_preferred(
   tree: Tree,
   losses: [Int],
   collapse_prices: [Price?],
@@ -15,8 +15,7 @@ pub proof fn is_smallest_of_cheapest(
 ) {
   require are_collapse_prices(collapse_prices, tree, losses)
   require follows(roles, tree.parents, collapse_prices, price), is_pruning(rival, tree.parents)
-  claim cost(roles, losses, price) <= cost(rival, losses, price)
-  claim if cost(roles, losses, price) == cost(rival, losses, price) { is_within(roles, rival) }
+  claim is_preferred(roles, rival, cost(rival, losses, price) - cost(roles, losses, price))
 
   spec ids = range_list(0, roles.size)
   cost_is_least_plus_waste(tree, losses, price, roles)
