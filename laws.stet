@@ -1,6 +1,9 @@
-// The rules that compare a sequence's prunings with each other.
+// The rules that relate several calls or stages to each other, and so can't be claims on any one
+// call. They're grouped by subject.
 
 part of pruning
+
+// ---- Prices and stages ----
 
 // Raising the price never brings a node back.
 pub proof fn nodes_never_return(sequence: Sequence, low: Price, high: Price) {
@@ -75,6 +78,8 @@ pub proof fn each_stage_collapses_something_new(sequence: Sequence, earlier: Int
   )
 }
 
+// ---- Cross-validation ----
+
 // Reordering the folds changes neither the best stage nor the choice, nor whether they're refused.
 pub proof fn order_of_folds_is_ignored(
   sequence: Sequence,
@@ -131,6 +136,8 @@ pub proof fn match_is_best_at_typical_price(
   }
 }
 
+// ---- Shares of the root's loss ----
+
 // Giving back a stage's share is never refused, and gets that stage's pruning.
 pub proof fn shares_get_their_stages(sequence: Sequence, at: Int) {
   require 0 <= at < sequence.stages.size
@@ -156,6 +163,8 @@ pub proof fn share_is_its_price(sequence: Sequence, share: Share, price: Price) 
     stages_are_complete(sequence, at, price)
   }
 }
+
+// ---- The order of shares ----
 
 // Each stage's share is below every later one, and isn't below itself or an earlier one.
 pub proof fn shares_rise(sequence: Sequence, at: Int, other: Int) {
