@@ -105,9 +105,7 @@ pub fn Sequence.cross_validate(
 
   claim if succeeds { result.best < result.scores.size }
 
-  check_folds(rows, folds)
-  if allowance.denominator < 1 { fail :denominator_not_positive }
-  if allowance.numerator < 0 { fail :negative_allowance }
+  check_arguments(rows, folds, allowance)
 
   scores = @score_stages(rows, folds)
   best = last_best(scores)
@@ -124,7 +122,7 @@ fn Sequence.score_stages(self, rows: Int, folds: [Fold]) -> List<Score> {
     matching.match_stages(@schedule, rows, fold.sequence.schedule, fold.training_rows)
   })
 
-  stage_losses = folds.map(fold => fold.stage_losses())
+  stage_losses = folds.map(fold => fold.sequence.stage_totals(fold.held_out_losses))
   held_out_rows = folds.map(fold => fold.held_out_rows)
 
   var scores = List<Score>()
@@ -185,11 +183,11 @@ fn Sequence.last_allowed(
   best
 }
 
-fn check_folds(rows: Int, folds: [Fold]) fails CrossValidationError {
-  claim succeeds == are_usable(rows, folds)
-  claim if fails error {
-    every allowance: Allowance { error.is_true_of(rows, folds, allowance) }
-  }
+// Fails for the first fault, in the order of the arguments.
+fn check_arguments(rows: Int, folds: [Fold], allowance: Allowance) fails CrossValidationError {
+  claim succeeds
+    == (are_usable(rows, folds) and allowance.numerator >= 0 and allowance.denominator >= 1)
+  claim if fails error { error.is_true_of(rows, folds, allowance) }
 
   if rows < 1 { fail :no_main_rows }
   if folds.size < 2 { fail :too_few_folds }
@@ -198,20 +196,9 @@ fn check_folds(rows: Int, folds: [Fold]) fails CrossValidationError {
     if fold.held_out_rows < 1 { fail :no_held_out_rows(at) }
     if fold.held_out_losses.size != fold.sequence.node_count() { fail :not_one_loss_per_node(at) }
   }
-}
 
-// The held-out loss of each of the fold's own stages.
-fn Fold.stage_losses(self) -> List<i128> {
-  require @held_out_losses.size == @sequence.node_count()
-  claim result.size == @sequence.stages.size
-  claim every at, total in result { total == @sequence.stage_total(at, @held_out_losses) } by {
-    schedules.total_in_stage(
-      @sequence.schedule, @sequence.tree, @sequence.losses, @sequence.collapse_prices,
-      @held_out_losses, at,
-    )
-  }
-
-  @sequence.schedule.leaf_totals(@sequence.tree, @held_out_losses)
+  if allowance.denominator < 1 { fail :denominator_not_positive }
+  if allowance.numerator < 0 { fail :negative_allowance }
 }
 
 // The claims above are written in these terms.

@@ -179,11 +179,21 @@ pub fn Sequence.validation_losses(self, node_losses: [Int]) -> List<i128> fails 
 
   claim if succeeds {
     every at, total in result { total == @stage_total(at, node_losses) }
-  } by {
-    schedules.total_in_stage(@schedule, @tree, @losses, @collapse_prices, node_losses, at)
   }
 
   if node_losses.size != @tree.size() { fail :not_one_loss_per_node }
+  @stage_totals(node_losses)
+}
+
+// This is `validation_losses` for a caller that has already checked the number of losses.
+fn Sequence.stage_totals(self, node_losses: [Int]) -> List<i128> {
+  require node_losses.size == @node_count()
+  claim result.size == @stages.size
+  claim every total in result { -max_total <= total <= max_total }
+  claim every at, total in result { total == @stage_total(at, node_losses) } by {
+    schedules.total_in_stage(@schedule, @tree, @losses, @collapse_prices, node_losses, at)
+  }
+
   @schedule.leaf_totals(@tree, node_losses)
 }
 
