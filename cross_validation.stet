@@ -90,12 +90,7 @@ pub fn Sequence.cross_validate(
       }
     }
   } by {
-    prunings.shrinks_as_price_rises(
-      @tree.parents,
-      @collapse_prices,
-      stage.price,
-      @stages[result.stage].price,
-    )
+    roles_shrink(self, stage.price, @stages[result.stage].price)
   }
 
   // These follow from the claims above, but an importer's guards can only use ones this short.

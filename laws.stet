@@ -10,7 +10,7 @@ pub proof fn nodes_never_return(sequence: Sequence, low: Price, high: Price) {
   require not high.is_below(low)
   claim is_within(sequence.at(high).roles, sequence.at(low).roles)
 
-  prunings.shrinks_as_price_rises(sequence.tree.parents, sequence.collapse_prices, low, high)
+  roles_shrink(sequence, low, high)
 }
 
 // Each stage starts at a higher price than the one before it, and has a different pruning.
@@ -21,10 +21,8 @@ pub proof fn stages_are_distinct(sequence: Sequence, at: Int) {
   spec after = sequence.stages[at].price
   claim before.is_below(after) and sequence.roles_at(before) != sequence.roles_at(after)
 
-  schedules.splits_in_stage(sequence.schedule, sequence.collapse_prices, before, at - 1)
-  schedules.splits_in_stage(sequence.schedule, sequence.collapse_prices, after, at)
-  prunings.roles_follow(sequence.tree, sequence.losses, sequence.collapse_prices, before)
-  prunings.roles_follow(sequence.tree, sequence.losses, sequence.collapse_prices, after)
+  roles_in_stage(sequence, at - 1, before)
+  roles_in_stage(sequence, at, after)
   if sequence.schedule.ends.find(at) is some(id) {
     prove sequence.roles_at(before)[id] != sequence.roles_at(after)[id]
   }
@@ -37,13 +35,8 @@ pub proof fn stages_are_complete(sequence: Sequence, at: Int, price: Price) {
   claim sequence.stages[0].price.numerator == 0
   claim sequence.roles_at(price) == sequence.roles_at(sequence.stages[at].price)
 
-  schedules.splits_in_stage(sequence.schedule, sequence.collapse_prices, price, at)
-  schedules.splits_in_stage(
-    sequence.schedule,
-    sequence.collapse_prices,
-    sequence.stages[at].price,
-    at,
-  )
+  roles_in_stage(sequence, at, price)
+  roles_in_stage(sequence, at, sequence.stages[at].price)
 }
 
 // A stage lists, in increasing order, just those of its leaves that were split before it.
@@ -58,9 +51,7 @@ pub proof fn collapsed_are_new_leaves(sequence: Sequence, at: Int) {
     sequence.schedule.collapses_in(sequence.tree, at, id)
       == (roles[id] is :leaf and sequence.is_split_before(at, id))
   } by {
-    schedules.new_leaf_collapses(
-      sequence.schedule, sequence.tree, sequence.losses, sequence.collapse_prices, at, id,
-    )
+    new_leaf_collapses(sequence, at, id)
   }
 }
 
@@ -73,9 +64,7 @@ pub proof fn each_stage_collapses_something_new(sequence: Sequence, earlier: Int
   claim collapsed.size > 0
   claim every id in collapsed { not sequence.stages[earlier].collapsed.has(id) }
 
-  schedules.some_node_collapses(
-    sequence.schedule, sequence.tree, sequence.losses, sequence.collapse_prices, at,
-  )
+  some_node_collapses(sequence, at)
 }
 
 // ---- Cross-validation ----

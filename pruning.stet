@@ -83,18 +83,8 @@ pub fn Sequence.new(nodes: [Node]) -> Sequence fails TreeError {
   losses = nodes.map(node => node.loss)
   collapse_prices = links.find_collapse_prices(tree, losses)
   schedule = Schedule(collapse_prices)
-  proof schedules.leaf_counts_fit(schedule, tree, losses, collapse_prices)
+  proof schedules.stages_add_up(schedule, tree, losses, collapse_prices)
   stages = list_stages(tree, losses, schedule)
-  prove every at, stage in stages {
-    spec roles = roles_at(tree.parents, collapse_prices, stage.price)
-    stage.loss == leaf_total(roles, losses) and stage.leaf_count == leaves_of(roles).size
-  } by {
-    spec ones = List.filled(tree.size(), 1)
-    schedules.total_in_stage(schedule, tree, losses, collapse_prices, losses, at)
-    schedules.total_in_stage(schedule, tree, losses, collapse_prices, ones, at)
-    prunings.ones_count_leaves(roles_at(tree.parents, collapse_prices, stage.price), ones)
-  }
-
   Sequence { stages, tree, losses, collapse_prices, schedule }
 }
 
@@ -191,7 +181,7 @@ fn Sequence.stage_totals(self, node_losses: [Int]) -> List<i128> {
   claim result.size == @stages.size
   claim every total in result { -max_total <= total <= max_total }
   claim every at, total in result { total == @stage_total(at, node_losses) } by {
-    schedules.total_in_stage(@schedule, @tree, @losses, @collapse_prices, node_losses, at)
+    stage_total_telescopes(self, at, node_losses)
   }
 
   @schedule.leaf_totals(@tree, node_losses)
@@ -223,12 +213,7 @@ pub fn Sequence.choose(self, node_losses: [Int], margin: Int = 0) -> Choice fail
       }
     }
   } by {
-    prunings.shrinks_as_price_rises(
-      @tree.parents,
-      @collapse_prices,
-      stage.price,
-      @stages[result.stage].price,
-    )
+    roles_shrink(self, stage.price, @stages[result.stage].price)
   }
 
   if margin < 0 { fail :negative_margin }

@@ -3,7 +3,7 @@
 part proofs/schedules
 
 import ./prices { Price, is_same, is_under }
-import ./prunings { leaf_total, leaf_total_telescopes, roles_at, roles_follow }
+import ./prunings { leaf_total, leaf_total_telescopes, leaves_of, roles_at, roles_follow }
 import ./savings { are_collapse_prices }
 import ./trees { Tree, gain_is_bounded, gains_fit, max_total }
 

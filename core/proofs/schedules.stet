@@ -34,73 +34,8 @@ pub proof fn total_in_stage(
   leaf_total_telescopes(tree, roles, values)
 }
 
-pub proof fn new_leaf_collapses(
-  schedule: Schedule,
-  tree: Tree,
-  losses: [Int],
-  collapse_prices: [Price?],
-  stage: Int,
-  id: Int,
-) {
-  require are_collapse_prices(collapse_prices, tree, losses), schedule.agrees_with(collapse_prices)
-  require 0 <= stage < schedule.starts.size, 0 <= id < losses.size
-
-  spec role = roles_at(tree.parents, collapse_prices, schedule.starts[stage])[id]
-  claim schedule.collapses_in(tree, stage, id)
-    == (role is :leaf
-      and if stage == 0 {
-        any parent in tree.parents { parent == id }
-      } else {
-        roles_at(tree.parents, collapse_prices, schedule.starts[stage - 1])[id] is :split
-      })
-
-  splits_in_stage(schedule, collapse_prices, schedule.starts[stage], stage)
-  prove (tree.children[id].size > 0) == any parent in tree.parents { parent == id }
-  if stage > 0 {
-    splits_in_stage(schedule, collapse_prices, schedule.starts[stage - 1], stage - 1)
-    roles_follow(tree, losses, collapse_prices, schedule.starts[stage - 1])
-  }
-}
-
-pub proof fn some_node_collapses(
-  schedule: Schedule,
-  tree: Tree,
-  losses: [Int],
-  collapse_prices: [Price?],
-  stage: Int,
-) {
-  require are_collapse_prices(collapse_prices, tree, losses), schedule.agrees_with(collapse_prices)
-  require 0 < stage < schedule.starts.size
-  claim schedule.collapsed_in(tree, stage).size > 0
-
-  if schedule.ends.find_where(end => end == stage) is some(id) {
-    top_collapses(schedule, tree, losses, collapse_prices, id)
-  }
-}
-
-// If a node's split ends in some stage, then it collapses there, or one of its ancestors does.
-proof fn top_collapses(
-  schedule: Schedule,
-  tree: Tree,
-  losses: [Int],
-  collapse_prices: [Price?],
-  id: Int,
-) {
-  require are_collapse_prices(collapse_prices, tree, losses), schedule.agrees_with(collapse_prices)
-  require 0 <= id < losses.size, 0 < schedule.ends[id] < schedule.starts.size
-  decreases tree.ranks[id]
-
-  spec stage = schedule.ends[id]
-  claim schedule.collapsed_in(tree, stage).size > 0
-
-  splits_in_stage(schedule, collapse_prices, schedule.starts[stage - 1], stage - 1)
-  prove tree.children[id].size > 0
-  if tree.parents[id] is some(parent) and schedule.ends[parent] <= stage {
-    top_collapses(schedule, tree, losses, collapse_prices, parent)
-  }
-}
-
-pub proof fn leaf_counts_fit(
+// Each stage's loss and number of leaves are the root's, less what its splits gain.
+pub proof fn stages_add_up(
   schedule: Schedule,
   tree: Tree,
   losses: [Int],
@@ -113,6 +48,17 @@ pub proof fn leaf_counts_fit(
     0 <= 1 - schedule.gain_in_stage(tree, ones, stage) <= tree.size()
   } by {
     total_in_stage(schedule, tree, losses, collapse_prices, ones, stage)
+  }
+
+  claim every stage, start in schedule.starts {
+    spec roles = roles_at(tree.parents, collapse_prices, start)
+    leaf_total(roles, losses)
+        == losses[tree.top_down[0]] - schedule.gain_in_stage(tree, losses, stage)
+      and leaves_of(roles).size == 1 - schedule.gain_in_stage(tree, ones, stage)
+  } by {
+    total_in_stage(schedule, tree, losses, collapse_prices, losses, stage)
+    total_in_stage(schedule, tree, losses, collapse_prices, ones, stage)
+    prunings.ones_count_leaves(roles_at(tree.parents, collapse_prices, start), ones)
   }
 }
 
