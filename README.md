@@ -191,7 +191,7 @@ The claims are in pruning.stet, by_share.stet, cross_validation.stet, laws.stet,
 - The defaults: a margin of 0, a denominator of 1, and an allowance of 1.
 - The approximate `standard_error`, which no match or choice uses.
 - Which error `cross_validate` gives if several are true.
-- The time that a call takes. test/large.stet builds trees of up to a million nodes in six shapes, each numbered both ways, and fails if a build takes longer than 300 sorts of as many numbers, or if a `choose`, listing the stages' shares and giving one back, or asking for every node's `collapse_price` takes longer than 30. That catches quadratic time in those shapes, but not another factor of log n. It also cross-validates balanced trees at both of the sizes above, with small numbers and with huge ones, and fails if that takes longer than 300 sorts of as many numbers as the folds have nodes.
+- The time that a call takes. test/large_trees.stet builds trees of up to a million nodes in six shapes, each numbered both ways, and fails if a build takes longer than 300 sorts of as many numbers, or if a `choose`, listing the stages' shares and giving one back, or asking for every node's `collapse_price` takes longer than 30. That catches quadratic time in those shapes, but not another factor of log n. test/large_folds.stet cross-validates balanced trees at both of the sizes above, with small numbers and with huge ones, and fails if that takes longer than 300 sorts of as many numbers as the folds have nodes.
 - The examples on this page, which test/importer.sh runs.
 
 The figures for memory were measured by hand, and are neither proved nor tested.
