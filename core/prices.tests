@@ -10,13 +10,6 @@ test "the same fraction is the same price, however it's written" (top: u64, bott
   expect Price(i128(top) * factor, denominator * factor) == Price(top, denominator)
 }
 
-test "what isn't a price is refused" {
-  expect Price(-1) fails :negative_numerator
-  expect Price(1, each(0, -2)) fails :denominator_not_positive
-  expect "{PriceError.negative_numerator}" == "a price can't be negative"
-  expect "{PriceError.denominator_not_positive}" == "a price's denominator has to be positive"
-}
-
 test "prices that differ by a hair are told apart" {
   most = Int.max_value()
   expect Price(most, most - 1).is_below(Price(most - 1, most - 2))

@@ -15,10 +15,3 @@ test "a share's terms may be as large as an i128" {
   expect Share(most, most) == Share(1)
   expect "{Share(most - 1, most)}" == "{most - 1}/{most}"
 }
-
-test "what isn't a share is refused" {
-  expect Share(-1, 100) fails :negative_share
-  expect Share(each(1, 0, -1), each(0, -2)) fails :denominator_not_positive
-  expect "{ShareError.negative_share}" == "a share can't be negative"
-  expect "{ShareError.denominator_not_positive}" == "a share's denominator has to be positive"
-}

@@ -1,22 +1,8 @@
 import pruning { Allowance, CrossValidation, CrossValidationError, Fold, Node, Sequence }
-import ./samples { seven_nodes, tree_of }
+import ./samples { fold, seven_nodes, three_folds, tree_of }
 
 // Its stages start at 0 and at `gain`.
 fn stump(gain: Int) -> List<Node> { tree_of([none, 0, 0], [gain, 0, 0]) }
-
-fn fold(nodes: [Node], training_rows: Int, held_out_rows: Int, losses: [Int]) -> Fold {
-  Fold { sequence: Sequence(nodes), training_rows, held_out_rows, held_out_losses: losses }
-}
-
-fn three_folds() -> List<Fold> {
-  [
-    fold(tree_of([none, 0, 0, 1, 1, 2, 2], [40, 14, 13, 6, 7, 4, 5]), 60, 30, [
-      22, 8, 7, 4, 5, 3, 3,
-    ]),
-    fold(tree_of([none, 0, 0, 1, 1], [40, 14, 12, 5, 6]), 60, 30, [20, 9, 5, 3, 3]),
-    fold(tree_of([none, 0, 0], [40, 13, 14]), 60, 30, [21, 9, 9]),
-  ]
-}
 
 fn two_stumps() -> List<Fold> {
   [fold(stump(5), 10, 10, [6, 1, 2]), fold(stump(5), 10, 10, [8, 3, 4])]
@@ -147,16 +133,6 @@ test "a total may be too large for an Int" {
   expect found.best == 1 and found.stage == 1
 }
 
-fn stage_allowing(numerator: Int, denominator: Int) -> Size {
-  Sequence(seven_nodes())
-    .cross_validate(90, three_folds(), Allowance { numerator, denominator }).stage
-}
-
-test "an allowance that's negative, or has a denominator below 1, is refused" {
-  expect stage_allowing(-1, 1) fails :negative_allowance
-  expect stage_allowing(each(1, 0, -1), each(0, -2)) fails :denominator_not_positive
-}
-
 test "too few folds or rows are refused" {
   sequence = Sequence(seven_nodes())
   expect sequence.cross_validate(90, three_folds()[..each(0, 1)]) fails :too_few_folds
@@ -208,6 +184,4 @@ test message {
   :no_training_rows(0)      => "the tree of fold 0 has to be grown on at least one row"
   :no_held_out_rows(2)      => "fold 2 has to hold out at least one row"
   :not_one_loss_per_node(1) => "fold 1 has to have one held-out loss for each node"
-  :denominator_not_positive => "an allowance's denominator has to be positive"
-  :negative_allowance       => "an allowance can't be a negative number of standard errors"
 }

@@ -1,6 +1,6 @@
-// Trees for the tests to share.
+// Trees and folds that several files of tests use.
 
-import pruning { Node }
+import pruning { Fold, Node, Sequence }
 import random
 
 // A tree of seven nodes, whose branches collapse at 2, 6 and 20.
@@ -12,6 +12,21 @@ pub fn seven_nodes() -> List<Node> { tree_of([none, 0, 0, 1, 1, 2, 2], [60, 20, 
 
 pub fn tree_of(parents: [Int?], losses: [Int]) -> List<Node> {
   List.filled_by(parents.size, id => Node { parent: parents[id], loss: losses[id] })
+}
+
+pub fn fold(nodes: [Node], training_rows: Int, held_out_rows: Int, losses: [Int]) -> Fold {
+  Fold { sequence: Sequence(nodes), training_rows, held_out_rows, held_out_losses: losses }
+}
+
+// Folds for `seven_nodes`, as if that was grown on 90 rows.
+pub fn three_folds() -> List<Fold> {
+  [
+    fold(tree_of([none, 0, 0, 1, 1, 2, 2], [40, 14, 13, 6, 7, 4, 5]), 60, 30, [
+      22, 8, 7, 4, 5, 3, 3,
+    ]),
+    fold(tree_of([none, 0, 0, 1, 1], [40, 14, 12, 5, 6]), 60, 30, [20, 9, 5, 3, 3]),
+    fold(tree_of([none, 0, 0], [40, 13, 14]), 60, 30, [21, 9, 9]),
+  ]
 }
 
 // How the losses of a random tree are drawn.

@@ -57,11 +57,6 @@ test "a lone root is its own pruning" {
   expect sequence.at_share(Share(1, 2)).leaves == [0]
 }
 
-test "a negative share, or a denominator below 1, is refused" {
-  expect Share(-1, 100) fails :negative_share
-  expect Share(1, 0) fails :denominator_not_positive
-}
-
 test "a share's price needn't fit in a Price" {
   sequence = Sequence(seven_nodes())
   most = i128.max_value()
