@@ -1,6 +1,6 @@
 import pruning { Node, Price, Pruning, Sequence }
 import random
-import ./exhaustive { every_pruning }
+import ./exhaustive { every_pruning, kept_nodes }
 import ./samples { Losses, random_tree, seven_nodes, tree_of }
 
 test "a branch goes at exactly its price" {
@@ -58,7 +58,7 @@ fn prices_to_try(sequence: Sequence, size: Size) -> List<Price> {
   prices
 }
 
-test "of all the prunings, it's the smallest of the cheapest" (seed: Int, kind: Losses) {
+test "the pruning at a price is the smallest of the cheapest" (seed: Int, kind: Losses) {
   var rng = random.new(seed)
   nodes = random_tree(edit rng, 14, kind)
   rivals = every_pruning(nodes)
@@ -67,7 +67,7 @@ test "of all the prunings, it's the smallest of the cheapest" (seed: Int, kind: 
   for price in prices_to_try(sequence, nodes.size) {
     best = rivals.min_by(rival => {
       cost = rival.loss * price.denominator + price.numerator * rival.leaves.size
-      (cost, rival.roles.count(role => role is not :removed))
+      (cost, kept_nodes(rival))
     })
 
     expect best == sequence.at(price)

@@ -7,6 +7,9 @@ pub fn every_pruning(nodes: [Node]) -> List<Pruning> {
   all_prunings(nodes, root).map(leaves => with_leaves(nodes, leaves))
 }
 
+// Of two prunings that cost the same, the one that keeps fewer nodes is the better.
+pub fn kept_nodes(pruning: Pruning) -> Int { pruning.roles.count(role => role is not :removed) }
+
 // Lists every pruning of the branch at `id`, each as its leaves.
 fn all_prunings(nodes: [Node], id: Int) -> List<List<Int>> {
   var splits: List<List<Int>> = [[]]

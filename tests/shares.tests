@@ -1,7 +1,7 @@
 import big { Integer }
 import pruning { Node, Price, Pruning, RootLossError, Sequence, Share }
 import random
-import ./exhaustive { every_pruning }
+import ./exhaustive { every_pruning, kept_nodes }
 import ./samples { Losses, random_tree, seven_nodes, tree_of }
 
 fn leaves_and_loss(sequence: Sequence, share: Share) -> (List<Size>, i128) {
@@ -76,37 +76,23 @@ test "a stage's share may have a denominator that's too large for an Int" {
   expect shares.map(share => sequence.at_share(share).leaves) == [[1, 2, 3], [0]]
 }
 
-test "every share of a root's loss of 0 is price 0" {
-  sequence = Sequence(tree_of([none, 0, 0], [0, -1, -2]))
+test "if the root's loss is 0, every share is price 0, so only a price gets a later stage" {
+  sequence = Sequence(tree_of([none, 0, 0], each([0, -1, -2], [0, -5, -5])))
   expect sequence.at_share(Share(each(0, 1, 1000))).leaves == [1, 2]
-}
-
-test "only a share of 0 is a price if the root's loss is negative" {
-  sequence = Sequence(tree_of([none, 0, 0], [-10, -6, -7]))
-  expect sequence.at_share(Share(0)).leaves == [1, 2]
-  expect sequence.at_share(Share(1, 100)) fails :negative_root_loss
-  expect "{RootLossError.negative_root_loss}"
-    == "the root's loss is negative, so no share of it is a price above 0"
-}
-
-test "a later stage has no share unless the root's loss is positive" {
-  expect Sequence(tree_of([none, 0, 0], [-10, -6, -7])).stage_shares() fails :negative_root_loss
-  expect Sequence(tree_of([none, 0, 0], [0, -1, -2])).stage_shares() fails :zero_root_loss
+  expect sequence.stage_shares() fails :zero_root_loss
+  expect sequence.at(Price(10)).leaves == [0]
   expect "{RootLossError.zero_root_loss}"
     == "the root's loss is 0, so no share of it is a price above 0"
 }
 
-test "if the root's loss is 0 or less, a price gets the stage that no share does" {
-  zero = Sequence(tree_of([none, 0, 0], [0, -5, -5]))
-  expect zero.at_share(Share(1000)).leaves == [1, 2]
-  expect zero.stage_shares() fails :zero_root_loss
-  expect zero.at(Price(10)).leaves == [0]
-
-  negative = Sequence(tree_of([none, 0, 0], [-10, -20, -20]))
-  expect negative.at_share(Share(0)).leaves == [1, 2]
-  expect negative.at_share(Share(1, 100)) fails :negative_root_loss
-  expect negative.stage_shares() fails :negative_root_loss
-  expect negative.at(Price(30)).leaves == [0]
+test "if the root's loss is negative, just share 0 is a price, so only a price gets a later stage" {
+  sequence = Sequence(tree_of([none, 0, 0], each([-10, -6, -7], [-10, -20, -20])))
+  expect sequence.at_share(Share(0)).leaves == [1, 2]
+  expect sequence.at_share(Share(1, 100)) fails :negative_root_loss
+  expect sequence.stage_shares() fails :negative_root_loss
+  expect sequence.at(Price(30)).leaves == [0]
+  expect "{RootLossError.negative_root_loss}"
+    == "the root's loss is negative, so no share of it is a price above 0"
 }
 
 test "an only stage has share 0, whatever the root's loss is" {
@@ -146,9 +132,7 @@ fn cost_of(pruning: Pruning, share: Share, root_loss: Int) -> Integer {
     .add(price.mul_int(pruning.leaves.size))
 }
 
-fn kept_nodes(pruning: Pruning) -> Int { pruning.roles.count(role => role is not :removed) }
-
-test "of all the prunings, it's the smallest of the cheapest" (seed: Int, kind: Losses) {
+test "the pruning at a share is the smallest of the cheapest" (seed: Int, kind: Losses) {
   var rng = random.new(seed)
   nodes = random_tree(edit rng, 14, kind)
   root_loss = root_loss_of(nodes)
