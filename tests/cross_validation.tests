@@ -1,5 +1,7 @@
 import pruning { Allowance, CrossValidation, CrossValidationError, Fold, Node, Sequence }
-import ./samples { fold, seven_nodes, three_folds, tree_of }
+import random
+import ./one_standard_error { PlainFold }
+import ./samples { Losses, fold, random_losses, random_tree, seven_nodes, three_folds, tree_of }
 
 // Its stages start at 0 and at `gain`.
 fn stump(gain: Int) -> List<Node> { tree_of([none, 0, 0], [gain, 0, 0]) }
@@ -184,4 +186,68 @@ test message {
   :no_training_rows(0)      => "the tree of fold 0 has to be grown on at least one row"
   :no_held_out_rows(2)      => "fold 2 has to hold out at least one row"
   :not_one_loss_per_node(1) => "fold 1 has to have one held-out loss for each node"
+}
+
+// Small counts make ties and boundaries common, and huge ones make the products wide.
+fn random_count(edit rng: random.Rng, is_huge: Bool) -> Int {
+  if is_huge { Int.max_value() / (1 + rng.below(3)) - rng.below(2) } else { 1 + rng.below(3) }
+}
+
+fn random_folds(
+  edit rng: random.Rng,
+  kind: Losses,
+  held_out: Losses,
+  is_huge: Bool,
+) -> List<PlainFold> {
+  var folds = List<PlainFold>()
+  for _ in 0..2 + rng.below(4) {
+    nodes = random_tree(edit rng, 16, kind)
+    training_rows = random_count(edit rng, is_huge)
+    held_out_rows = random_count(edit rng, is_huge)
+    losses = random_losses(edit rng, nodes.size, held_out)
+    folds.push(PlainFold { nodes, training_rows, held_out_rows, losses })
+  }
+
+  folds
+}
+
+fn build_fold(plain: PlainFold) -> Fold {
+  fold(plain.nodes, plain.training_rows, plain.held_out_rows, plain.losses)
+}
+
+test "the table and the choice are the model's, in any order of the folds" (
+  seed: Int,
+  kind: Losses,
+  held_out: Losses,
+  is_huge: Bool,
+) {
+  var rng = random.new(seed)
+  nodes = random_tree(edit rng, 24, kind)
+  rows = random_count(edit rng, is_huge)
+  var folds = random_folds(edit rng, kind, held_out, is_huge)
+  allowance = Allowance {
+    numerator: random_count(edit rng, is_huge) - 1,
+    denominator: random_count(edit rng, is_huge),
+  }
+
+  expected = one_standard_error.cross_validate(nodes, rows, folds, allowance)
+  sequence = Sequence(nodes)
+  found = sequence.cross_validate(rows, folds.map(build_fold), allowance)
+  expect found.scores.size == expected.scores.size
+  for at, plain in expected.scores {
+    score = found.scores[at]
+    expect score.matches == plain.matches and score.fold_losses == plain.losses
+    expect score.total.to_i128() == plain.total
+    squared =
+      plain.squared_error.top.divide_to_float(plain.squared_error.bottom) else panic("it fits")
+    expect (score.standard_error - squared.sqrt()).abs() <= 1e-15 * squared.sqrt()
+  }
+
+  expect found.best == expected.best and found.stage == expected.stage
+  expect found.pruning.leaves == expected.leaves
+  expect found.total.to_i128() == expected.scores[expected.stage].total
+
+  rng.shuffle(edit folds)
+  shuffled = sequence.cross_validate(rows, folds.map(build_fold), allowance)
+  expect shuffled.best == expected.best and shuffled.stage == expected.stage
 }

@@ -1,14 +1,12 @@
-// A slow model of cross-validation, written from the ticket's words, and the tests against it. It
-// finds a match by comparing costs, where the package compares prices.
+// A slow model of cross-validation, as README.md describes it. It finds a match by comparing costs,
+// where the package compares prices.
 
 import big { Integer }
-import pruning { Allowance, Fold, Node, Price, Sequence }
-import random
-import ./samples { Losses, random_losses, random_tree }
+import pruning { Allowance, Node, Price }
 import ./weakest_link { Step, collapse_one_by_one }
 
 // A fraction, whose `bottom` is positive.
-data Ratio { top: Integer, bottom: Integer }
+pub data Ratio { top: Integer, bottom: Integer }
 
 fn Ratio.new(top: i128, bottom: i128 = 1) -> Ratio {
   Ratio { top: Integer.from_i128(top), bottom: Integer.from_i128(bottom) }
@@ -33,7 +31,7 @@ fn Ratio.is_at_most(self, other: Ratio) -> Bool {
 
 fn ratio_of(price: Price) -> Ratio { Ratio(price.numerator, price.denominator) }
 
-data PlainFold { nodes: List<Node>, training_rows: Int, held_out_rows: Int, losses: List<Int> }
+pub data PlainFold { nodes: List<Node>, training_rows: Int, held_out_rows: Int, losses: List<Int> }
 
 // The stage whose loss plus the price of its leaves is least, or the smallest of those that tie.
 fn best_at(steps: [Step], squared_price: Ratio) -> Size {
@@ -47,9 +45,9 @@ fn best_at(steps: [Step], squared_price: Ratio) -> Size {
   best
 }
 
-data Row { matches: List<Size>, losses: List<i128>, total: i128, squared_error: Ratio }
+pub data PlainScore { matches: List<Size>, losses: List<i128>, total: i128, squared_error: Ratio }
 
-fn row_of(main: [Step], rows: Int, folds: [PlainFold], at: Size) -> Row {
+fn score_of(main: [Step], rows: Int, folds: [PlainFold], at: Size) -> PlainScore {
   var matches = List<Size>(), losses = List<i128>()
   for fold in folds {
     steps = collapse_one_by_one(fold.nodes)
@@ -72,84 +70,32 @@ fn row_of(main: [Step], rows: Int, folds: [PlainFold], at: Size) -> Row {
     squares = squares.plus(Ratio(losses[position]).plus(minus_portion).squared())
   }
 
-  Row { matches, losses, total, squared_error: squares.times(Ratio(folds.size, folds.size - 1)) }
-}
-
-// Small counts make ties and boundaries common, and huge ones make the products wide.
-fn random_count(edit rng: random.Rng, is_huge: Bool) -> Int {
-  if is_huge { Int.max_value() / (1 + rng.below(3)) - rng.below(2) } else { 1 + rng.below(3) }
-}
-
-fn random_folds(
-  edit rng: random.Rng,
-  kind: Losses,
-  held_out: Losses,
-  is_huge: Bool,
-) -> List<PlainFold> {
-  var folds = List<PlainFold>()
-  for _ in 0..2 + rng.below(4) {
-    nodes = random_tree(edit rng, 16, kind)
-    training_rows = random_count(edit rng, is_huge)
-    held_out_rows = random_count(edit rng, is_huge)
-    losses = random_losses(edit rng, nodes.size, held_out)
-    folds.push(PlainFold { nodes, training_rows, held_out_rows, losses })
-  }
-
-  folds
-}
-
-fn PlainFold.built(self) -> Fold {
-  Fold {
-    sequence: Sequence(@nodes),
-    training_rows: @training_rows,
-    held_out_rows: @held_out_rows,
-    held_out_losses: @losses,
+  PlainScore {
+    matches,
+    losses,
+    total,
+    squared_error: squares.times(Ratio(folds.size, folds.size - 1)),
   }
 }
 
-test "the table and the choice are the model's, in any order of the folds" (
-  seed: Int,
-  kind: Losses,
-  held_out: Losses,
-  is_huge: Bool,
-) {
-  var rng = random.new(seed)
-  nodes = random_tree(edit rng, 24, kind)
-  rows = random_count(edit rng, is_huge)
-  var folds = random_folds(edit rng, kind, held_out, is_huge)
-  allowance = Allowance {
-    numerator: random_count(edit rng, is_huge) - 1,
-    denominator: random_count(edit rng, is_huge),
-  }
+pub data PlainChoice { scores: List<PlainScore>, best: Int, stage: Int, leaves: List<Size> }
 
+pub fn cross_validate(
+  nodes: [Node],
+  rows: Int,
+  folds: [PlainFold],
+  allowance: Allowance,
+) -> PlainChoice {
   main = collapse_one_by_one(nodes)
-  expected = List.filled_by(main.size, at => row_of(main, rows, folds, at))
+  scores = List.filled_by(main.size, at => score_of(main, rows, folds, at))
   stages = List.filled_by(main.size, at => at)
-  best =
-    stages.min_by(at => (expected[at].total, main[at].leaves.size)) else panic("there's a stage")
+  best = stages.min_by(at => (scores[at].total, main[at].leaves.size)) else panic("there's a stage")
   limit =
-    Ratio(allowance.numerator, allowance.denominator).squared().times(expected[best].squared_error)
+    Ratio(allowance.numerator, allowance.denominator).squared().times(scores[best].squared_error)
   chosen = stages
-      .filter(at => Ratio(expected[at].total - expected[best].total).squared().is_at_most(limit))
+      .filter(at => Ratio(scores[at].total - scores[best].total).squared().is_at_most(limit))
       .min_by(at => main[at].leaves.size)
     else panic("the best is within the allowance")
 
-  sequence = Sequence(nodes)
-  found = sequence.cross_validate(rows, folds.map(fold => fold.built()), allowance)
-  expect found.scores.size == expected.size
-  for at, row in expected {
-    score = found.scores[at]
-    expect score.matches == row.matches and score.fold_losses == row.losses
-    expect score.total.to_i128() == row.total
-    squared = row.squared_error.top.divide_to_float(row.squared_error.bottom) else panic("it fits")
-    expect (score.standard_error - squared.sqrt()).abs() <= 1e-15 * squared.sqrt()
-  }
-
-  expect found.best == best and found.stage == chosen
-  expect found.pruning.leaves == main[chosen].leaves
-  expect found.total.to_i128() == expected[chosen].total
-
-  rng.shuffle(edit folds)
-  shuffled = sequence.cross_validate(rows, folds.map(fold => fold.built()), allowance)
-  expect shuffled.best == best and shuffled.stage == chosen
+  PlainChoice { scores, best, stage: chosen, leaves: main[chosen].leaves }
 }
