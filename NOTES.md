@@ -12,9 +12,7 @@
 9. If a call requires something of me, I can test it first, and prove it from my own program.
 
 ## Other rules
-- A single validation's margin is an amount of loss.
-- Smaller means fewer nodes.
 - If the root's only child loses less than it does, the sequence ends with one leaf that isn't the root.
 - If the main tree has only one stage, it counts as the last, and so matches each fold's last.
 - Stages between cross-validation's best and its choice may be outside the allowance.
-- If cross-validation has several reasons to refuse, it gives the first, in the order of its arguments.
+- If cross-validation has several reasons to refuse, it gives the first, in the order of its arguments. A tree is refused for an unknown parent before a second root, and for that before a cycle. A single validation is refused for its margin before its number of losses.

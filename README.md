@@ -1,10 +1,22 @@
 # pruning
 
-Computes the whole sequence of best prunings of any tree as the price of a leaf rises, and picks among them using separate validation losses, or by cross-validation. This is weakest-link (cost-complexity) pruning with exact fractions, for decision trees, nested clusters and adaptive partitions.
+This package decides how far to cut back a tree that has more detail than it should, such as a decision tree, a set of nested clusters or an adaptive partition. It finds every best trade between the tree's size and its fit, and can then pick one of them by a validation set or by cross-validation. The method is known as weakest-link or cost-complexity pruning. Here it uses exact fractions, so rounding never decides a tie.
 
-Add it to your program with `stet add PATH/TO/pruning trees/pruning`. That checks the proof that it can't panic, which may take a minute the first time.
+## The terms
+You give each node a **loss**, which is a whole number that says how badly the tree would do on that node's data if it stopped there. In a decision tree, it might be the number of rows that the node would get wrong.
 
-Your program can say `must only panic explicitly`, and the function that calls the package can say `claim never panics`, as in test/importer.sh. But Stet 55 rejects a program that says `must not panic` and builds a sequence, since that line doesn't use the claims of a package that you've added.
+A **pruning** is the tree with some of its branches collapsed. A node that collapses becomes a leaf, and everything below it is removed. A pruning's loss is the sum of its leaves' losses.
+
+More leaves usually mean less loss, so you charge a **price** for each leaf, in the same units as the loss. A pruning's **cost** is its loss, plus the price times its number of leaves. The best pruning at a price is the one that costs least. If several tie, it's the smallest of them, which is the one with the fewest nodes.
+
+As the price rises from 0, the best pruning stays the same for a while, and then one or more of its branches collapse. Each pruning along the way is a **stage**, which starts at some price and lasts until the next one starts. Together, the stages are the tree's **sequence**.
+
+If you don't know what price to charge, measure each node's loss again on data that the tree wasn't grown on. These **validation losses** show which stage does best on new data. You can also give a **margin**, which is how much more validation loss you'd accept to get a smaller tree.
+
+## A first example
+1. Make a program with `stet new my_program tool empty`, and go into its folder.
+2. Add this package with `stet add PATH/TO/pruning trees/pruning`. That checks some of its proofs, which may take a minute the first time.
+3. Replace src/main.stet with the code below, and run it with `stet run`. The comment beside each print shows what it prints.
 
 ```
 import trees/pruning { Node, Price, Sequence }
@@ -31,8 +43,11 @@ fn main() {
 }
 ```
 
+Nodes and stages are numbered from 0. This tree has four stages, which start at prices 0, 2, 6 and 20. At a price of 7/2, the best pruning has the leaves 1, 5 and 6. They lose 20 + 7 + 7 = 34, so it costs 34 + 3 × 7/2 = 44.5, where the whole tree would cost 46. That stage also has the least validation loss, 42, so `choose` picks it. With a margin of 4, it accepts the next stage, which has only two leaves.
+
 demo/main.stet is a longer example, which prunes a decision tree.
 
+## The calls
 | Call | What it gives |
 |-|-|
 | `Sequence(nodes)` | The sequence. It fails with a `TreeError` unless the nodes form one tree. |
@@ -50,12 +65,15 @@ demo/main.stet is a longer example, which prunes a decision tree.
 
 A price, a share or an allowance whose denominator is below 1, such as −1/−2, is refused for the denominator, whatever its numerator is. Otherwise, one whose numerator is negative is refused as negative.
 
-Nodes may come in any order and have any number of children, and a split may make the loss worse. A loss is any Int. It's a total and not an average, since a pruning's loss is the sum of its leaves'. A split into an only child adds no leaf, so it goes only if it gains nothing or an ancestor collapses.
+## Limits
+Nodes may come in any order and have any number of children, and a split may make the loss worse. A loss is any Int, even a negative one. It's a total and not an average, since a pruning's loss is the sum of its leaves'. A split into an only child adds no leaf, so it goes only if it gains nothing or an ancestor collapses.
 
 Building the sequence takes O(n log² n) time at worst, the calls that take a price, a share or validation losses take O(n), as does `stage_shares`, and `collapse_price` takes O(1). Nothing recurses, so a tree can be of any depth. A million nodes take a second or so, and about 250 MB. [Cross-validation can take far more](#its-time-and-memory).
 
+Your program can say `must only panic explicitly`, and the function that calls the package can say `claim never panics`, as in test/importer.sh. But Stet 55 rejects a program that says `must not panic` and builds a sequence, since that line doesn't use the claims of a package that you've added.
+
 ## Shares of the root's loss
-The complexity parameter is the price as a share of the root's loss. Pruning at 1/100 means that each extra leaf has to save more than a hundredth of it, whatever units the losses are in.
+You can also give a price as a **share** of the root's loss, which those who prune decision trees call the complexity parameter. Pruning at 1/100 means that each extra leaf has to save more than a hundredth of it, whatever units the losses are in.
 
 ```
 import trees/pruning { Node, Sequence, Share }
@@ -87,7 +105,9 @@ A share may be above 1, and needn't be given in lowest terms. The root's loss is
 | Negative | A share of 0 gets the first stage. Any other fails, since a price can't be negative. | It fails unless there's only one stage, whose share is 0. |
 
 ## Cross-validation
-If you can't spare a validation set, grow the main tree on all your rows, and one more tree for each of two or more folds. The trees may differ in shape and size, and the row counts needn't add up.
+If you can't spare a validation set, grow the main tree on all your rows, and one more tree for each of two or more **folds**. A fold holds out some of the rows, grows its tree on the others, and measures each node's loss on those that it held out. The trees may differ in shape and size, and the row counts needn't add up.
+
+Each stage of the main tree is scored by its **match** in each fold, which is the fold's stage that stands in for it. The call then picks the smallest stage whose score is near enough to the best. Your **allowance** says how near, as a number of standard errors.
 
 ```
 import trees/pruning { Allowance, Fold, Node, Sequence }
@@ -149,7 +169,7 @@ The table has an entry for each stage and fold, and the call always builds all o
 | 131 | 66 | 100,000 | 7 | 439 MB | 463 MB |
 
 ## What's proved
-These hold for every input. A pruning's cost is its leaves' loss plus the price for each leaf.
+These hold for every input, and `stet prove` checks them.
 
 **Trees, prices and shares**
 - `Sequence(nodes)` succeeds just if the nodes form a tree: there's one root, and each node's parents lead to it. If it fails, what its error says is true, of the node that it names if it names one.
@@ -183,15 +203,17 @@ Every call ends, even if the parents form a cycle. No losses are large enough to
 
 No call's running time is proved, not even that a deep tree avoids quadratic time. Just one step toward that is: when the build merges two branches' records of their collapses, it moves only the smaller.
 
-The claims are in pruning.stet, by_share.stet, cross_validation.stet, laws.stet, core/prices.stet, core/shares.stet and core/links.stet, and the terms that they use are defined there and in core/prunings.stet, core/trees.stet, core/matching.stet and core/estimates.stet.
+The claims are in pruning.stet, by_share.stet, cross_validation.stet, laws.stet, core/fractions.stet, core/prices.stet, core/shares.stet and core/links.stet, and the terms that they use are defined there and in core/prunings.stet, core/trees.stet, core/matching.stet and core/estimates.stet.
 
 ## What's only tested
-- The stages are those of collapsing the weakest link again and again, where the package finds them in one pass.
-- The text of a price, of a share, and of each error.
-- The defaults: a margin of 0, a denominator of 1, and an allowance of 1.
-- The approximate `standard_error`, which no match or choice uses.
-- Which error `cross_validate` gives if several are true.
-- The time that a call takes. test/large_trees.stet builds trees of up to a million nodes in six shapes, each numbered both ways, and fails if a build takes longer than 300 sorts of as many numbers, or if a `choose`, listing the stages' shares and giving one back, or asking for every node's `collapse_price` takes longer than 30. That catches quadratic time in those shapes, but not another factor of log n. test/large_folds.stet cross-validates balanced trees at both of the sizes above, with small numbers and with huge ones, and fails if that takes longer than 300 sorts of as many numbers as the folds have nodes.
-- The examples on this page, which test/importer.sh runs.
+`stet test --scripts` checks these on examples or on random inputs.
+
+- The stages are those of collapsing the weakest link, which is the branch that gains least for each extra leaf, again and again. The package finds them in one pass instead.
+- A price, a share and each error print the right text.
+- If you leave them out, a margin is 0, a denominator is 1 and an allowance is 1.
+- The approximate `standard_error` is close to the exact one. No match or choice uses it.
+- If a call has several reasons to fail, it gives the one that NOTES.md says.
+- The calls are fast enough. test/large_trees.stet builds trees of up to a million nodes in six shapes, each numbered both ways, and fails if a build takes longer than 300 sorts of as many numbers, or if a `choose`, listing the stages' shares and giving one back, or asking for every node's `collapse_price` takes longer than 30. That catches quadratic time in those shapes, but not another factor of log n. test/large_folds.stet cross-validates balanced trees at both of the sizes above, with small numbers and with huge ones, and fails if that takes longer than 300 sorts of as many numbers as the folds have nodes.
+- The examples on this page print what their comments say. test/importer.sh runs them.
 
 The figures for memory were measured by hand, and are neither proved nor tested.
