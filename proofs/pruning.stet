@@ -24,8 +24,6 @@ proof fn best_at_price(sequence: Sequence, price: Price) {
 proof fn roles_shrink(sequence: Sequence, low: Price, high: Price) {
   require not prices.is_under(high, low)
   claim is_within(sequence.roles_at(high), sequence.roles_at(low))
-
-  prunings.shrinks_as_price_rises(sequence.tree.parents, sequence.collapse_prices, low, high)
 }
 
 // At any price in a stage, just the nodes that end in a later stage are split.

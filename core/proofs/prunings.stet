@@ -50,17 +50,6 @@ pub proof fn roles_follow(tree: Tree, losses: [Int], collapse_prices: [Price?], 
   )
 }
 
-pub proof fn shrinks_as_price_rises(
-  parents: [Int?],
-  collapse_prices: [Price?],
-  low: Price,
-  high: Price,
-) {
-  require collapse_prices.size == parents.size,
-    low.numerator * high.denominator <= high.numerator * low.denominator
-  claim is_within(roles_at(parents, collapse_prices, high), roles_at(parents, collapse_prices, low))
-}
-
 // A pruning that never stops where another one splits has all of the other's nodes.
 proof fn keeps_node(tree: Tree, roles: [Role], rival: [Role], id: Int) {
   require is_pruning(roles, tree.parents), is_pruning(rival, tree.parents), 0 <= id < roles.size
