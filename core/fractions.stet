@@ -41,20 +41,26 @@ pub inline fn lowest_terms(numerator: i128, denominator: i128) -> (i128, i128) {
   claim result.0 * denominator == numerator * result.1
   claim are_coprime(result.0, result.1)
 
-  divisor = gcd(numerator, denominator)
+  // The general case below would do, but an Int divides faster, and every price comes this way.
+  if Int.of(denominator) is some(small) {
+    divisor = small.gcd(Int(numerator % small))
+    proof dividing_leaves_coprime(numerator, small, divisor)
+    bottom: Int = small / divisor
+    return (numerator / divisor, bottom)
+  }
+
+  divisor = wide_gcd(numerator, denominator)
   proof dividing_leaves_coprime(numerator, denominator, divisor)
   (numerator / divisor, denominator / divisor)
 }
 
-inline fn gcd(a: i128, b: i128) -> i128 {
+// An i128 has no `gcd`.
+fn wide_gcd(a: i128, b: i128) -> i128 {
   require a >= 0, b > 0
   claim result > 0
   claim every d: i128 {
     if d > 0 { (result % d == 0) == (b % d == 0 and a % b % d == 0) }
   }
-
-  // An Int's own `gcd` is faster than the loop below, but an i128 has none.
-  if Int.of(b) is some(small) { return small.gcd(Int(a % b)) }
 
   var divisor = b, rest = a % b
   while rest > 0 {
